@@ -1,0 +1,106 @@
+// An account is one telling of an event, true or not, and an edit is what a scribe does to it.
+import ./people { Person, Year }
+import ./stories { Story }
+
+pub type Outcome = triumph | failure
+pub type Count = Int where it >= 1
+pub type Factor = Int where it >= 2
+
+// A part that's none has been left out.
+pub data Account {
+  story: Story,
+  year: Year,
+  doer: Person? = none,
+  outcome: Outcome? = none,
+  count: Count? = none,
+  has_mishap: Bool = false,
+}
+
+// The four parts of an account, named as the player types them.
+pub type Part = name | outcome | number | mishap
+
+// What an account says about one part. The spec calls this a claim.
+pub type Statement = doer(Person) | outcome(Outcome) | count(Count) | mishap
+
+pub fn Account.says(self, part: Part) -> Statement? {
+  match part {
+    :name => Statement.doer(try @doer)
+    :outcome => Statement.outcome(try @outcome)
+    :number => Statement.count(try @count)
+    :mishap => if @has_mishap { Statement.mishap } else { none }
+  }
+}
+
+pub fn Account.blank(self) -> Account { Account { story: @story, year: @year } }
+
+pub fn Account.is_blank(self) -> Bool { self == @blank() }
+
+pub fn Account.tells(self, person: Person, outcome: Outcome) -> Bool {
+  @doer == person and @outcome == outcome
+}
+
+pub type Edit = omit(Part) | inflate(Factor) | reverse | credit(Person)
+
+pub table EditError | message: Str {
+  left_out          | "That part is already left out. `undo` starts again."
+  too_large         | "There is no sign for a number that large."
+}
+
+pub fn Account.edited(self, change: Edit) -> Account {
+  claim if succeeds { result.story == @story and result.year == @year }
+  claim if succeeds {
+    every part: Part {
+      part == part_changed_by(change) or result.says(part) == @says(part)
+    }
+  }
+
+  claim if succeeds {
+    match change {
+      :omit(part) => result.says(part) is none
+      :inflate(factor) => @count is some(was) and result.count is some(now) and now == was * factor
+      :reverse => result.outcome is not none and result.outcome != @outcome
+      :credit(person) => result.doer == person
+    }
+  }
+
+  claim fails == match change {
+    :omit(part) => @says(part) is none
+    :inflate(factor) => not (@count is some(was) and was * factor <= Int.max_value())
+    :reverse => @outcome is none
+    :credit(_) => false
+  }
+
+  match change {
+    :omit(part) => {
+      if @says(part) is none { fail EditError.left_out }
+      @without(part)
+    }
+    :inflate(factor) => {
+      count = @count else fail EditError.left_out
+      Account { ..self, count: count.checked_mul(factor) else fail EditError.too_large }
+    }
+    :reverse => {
+      outcome = @outcome else fail EditError.left_out
+      Account { ..self, outcome: if outcome == :triumph { :failure } else { :triumph } }
+    }
+    :credit(person) => Account { ..self, doer: person }
+  }
+}
+
+fn Account.without(self, part: Part) -> Account {
+  match part {
+    :name => Account { ..self, doer: none }
+    :outcome => Account { ..self, outcome: none }
+    :number => Account { ..self, count: none }
+    :mishap => Account { ..self, has_mishap: false }
+  }
+}
+
+spec fn part_changed_by(change: Edit) -> Part {
+  match change {
+    :omit(part) => part
+    :inflate(_) => :number
+    :reverse => :outcome
+    :credit(_) => :name
+  }
+}

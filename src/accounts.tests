@@ -1,0 +1,31 @@
+const retreat = Account {
+  story: :ford,
+  year: 103,
+  doer: :ashmu,
+  outcome: :failure,
+  count: 40,
+  has_mishap: true,
+}
+
+test "each edit changes its own part" {
+  expect retreat.edited(:reverse) == Account { ..retreat, outcome: :triumph }
+  expect retreat.edited(:inflate(10)) == Account { ..retreat, count: 400 }
+  expect retreat.edited(:credit(:pim)) == Account { ..retreat, doer: :pim }
+  expect retreat.edited(:omit(:mishap)) == Account { ..retreat, has_mishap: false }
+}
+
+test "omitting all four parts leaves a blank" {
+  var account = retreat
+  for part in Part.all {
+    expect not account.is_blank()
+    account = account.edited(:omit(part))
+  }
+
+  expect account.is_blank()
+}
+
+test "what's left out can't be edited" {
+  expect retreat.blank().edited(each(Edit.reverse, :inflate(2), :omit(:name))) fails :left_out
+}
+
+expect retreat.edited(:inflate(Int.max_value())) fails :too_large
