@@ -1,0 +1,65 @@
+// Reads what the player types.
+import ./accounts { Edit, Factor, Part }
+import ./people { Person }
+
+// What can be done to the draft on the desk.
+pub type DeskCommand = change(Edit) | omit_all | truth | undo | carve
+
+// What can be asked at any prompt.
+pub type Query = people | help
+
+pub type Command = desk(DeskCommand) | query(Query) | look | quit
+
+pub table ParseError | message: Str {
+  unknown            | "That is not a thing that scribes do. Try `help`."
+  bad_part           | "Omit what? The name, outcome, number, mishap, or all."
+  bad_factor         | "Inflate by a whole number, 2 or more, as in `inflate 3`. Plain `inflate` is tenfold."
+  bad_person         | "Credit whom? `people` lists them."
+}
+
+pub fn parse(line: Str) -> Command {
+  lowered = line.lower_ascii()
+  match lowered.words().filter(word => word != "the") {
+    ["omit", "all"] => :desk(:omit_all)
+    ["omit", word] => change(:omit(Part.from_name(word) else fail ParseError.bad_part))
+    ["omit", ..] => fail ParseError.bad_part
+    ["inflate"] | ["inflate", "number"] => change(:inflate(10))
+    ["inflate", word] => change(:inflate(parse_factor(word) else fail ParseError.bad_factor))
+    ["inflate", ..] => fail ParseError.bad_factor
+    ["reverse"] | ["reverse", "outcome"] => change(:reverse)
+    ["credit" | "blame", word] => {
+      change(:credit(Person.from_name(word) else fail ParseError.bad_person))
+    }
+    ["credit" | "blame", ..] => fail ParseError.bad_person
+    ["truth"] => :desk(:truth)
+    ["undo"] => :desk(:undo)
+    ["carve"] => :desk(:carve)
+    ["people"] => :query(:people)
+    ["help" | "?"] => :query(:help)
+    ["look"] | [] => :look
+    ["quit"] => :quit
+    else => fail ParseError.unknown
+  }
+}
+
+fn change(made: Edit) -> Command { :desk(:change(made)) }
+
+fn parse_factor(word: Str) -> Factor? { Factor.of(try word.replace(",", "").to_int()) }
+
+test parse {
+  "omit the mishap" => change(:omit(:mishap))
+  "  Credit  PIM "  => change(:credit(:pim))
+  "blame oum"       => change(:credit(:oum))
+  "inflate"         => change(:inflate(10))
+  "inflate 1,000"   => change(:inflate(1000))
+  ""                => :look
+}
+
+test "a mistake says what was wrong" {
+  expect parse(
+    each("inflate 1", "inflate -5", "inflate 99999999999999999999", "inflate to 500")
+  ) fails :bad_factor
+  expect parse(each("omit", "omit king")) fails :bad_part
+  expect parse(each("credit", "credit me")) fails :bad_person
+  expect parse("carve it") fails :unknown
+}

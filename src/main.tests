@@ -1,0 +1,38 @@
+// These tests play the real program on a simulated machine.
+import server/scenarios { run_command }
+
+fn with_game(scene: fn()) { scenarios.run(main, autostart: false, scene) }
+
+// Plays a game by commands that are separated by "; ". Returns what it printed, as one long line.
+fn play(typed: Str, seed: Int = 1) -> Text {
+  run = run_command("--seed {seed}", input: typed.replace("; ", "\n"))
+  expect run.exit_code == 0 and run.stderr == ""
+  run.stdout.words().filter(word => word != "|").join(" ")
+}
+
+test "the retreat becomes a parade" with scenarios {
+  with_game(() => {
+    printed = play("reverse; omit mishap; credit pim; carve")
+    expect printed.contains("What happened: Ashmu went out to the Reed Ford")
+    expect printed.contains("Pim the Cook, Terror of Onions, went out to the Reed Ford")
+    expect printed.contains("came home in a great parade. Thus says King Ashmu.")
+    expect printed.contains("Year 108")
+  })
+}
+
+test "a mistake is explained, and the game goes on" with scenarios {
+  with_game(() => {
+    expect play("dance; carve").contains("not a thing that scribes do")
+    expect play("omit number; inflate").contains("already left out")
+    expect play("inflate 9000000000000000000").contains("no sign for a number that large")
+    expect play("credit ezzo").contains("never heard of anyone")
+    expect run_command("", input: [0xff, 0, '\n']).stdout.contains("not a thing that scribes do")
+  })
+}
+
+test "quitting, or the end of the input, ends the game" with scenarios {
+  with_game(() => {
+    expect play(each("quit; carve", "")).ends_with("go to look at the river.")
+    expect run_command("--seed x").exit_code == 2
+  })
+}

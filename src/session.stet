@@ -1,0 +1,92 @@
+// The conversation with the player. It asks and prints, and leaves the rules to other modules.
+import io
+import ./accounts { Account }
+import ./commands { Command, DeskCommand, Query }
+import ./events { Event }
+import ./inscriptions
+import ./pages
+import ./prose
+
+// The player typed `quit`, or the input ended.
+type Quit {}
+
+unique type Session { input: io.Reader, year: Int = 0 }
+
+pub fn play(seed: Int) {
+  Console.print(pages.opening)
+  Console.print("\nThis is game {seed}. Type `help` at any time.")
+  var session = Session { input: io.stdin() }
+  session.serve(seed) catch Quit(_) { say("You put down your stylus and go to look at the river.") }
+}
+
+fn say(paragraph: Str) { Console.print("\n{prose.wrapped(paragraph)}") }
+
+fn Session.serve(edit self, seed: Int) {
+  for event in events.draw(seed) { @record(event) }
+}
+
+fn Session.record(edit self, event: Event) {
+  truth = event.truth
+  @year = truth.year
+  Console.print(pages.heading("Year {truth.year}: {truth.story.title()}"))
+  say(events.recollection(truth.story))
+  say("What happened: {inscriptions.plain(truth)}")
+  account = @compose(event)
+  say(if account.is_blank() { "You carve nothing." } else { "You carve it." })
+}
+
+// Lets the player work on a draft, and returns it once it's to be carved.
+fn Session.compose(edit self, event: Event) -> Account {
+  var draft = event.truth
+  loop {
+    Console.print("\n{pages.draft(draft, event.king)}")
+    loop {
+      :desk(command) = @ask("omit PART, inflate, reverse, credit NAME, undo, carve") else break
+      if command == :carve { return draft }
+      draft = @redrafted(draft, command, event.truth) else continue
+      break
+    }
+  }
+}
+
+// Returns none, after saying why, if the command can't be carried out.
+fn Session.redrafted(self, draft: Account, command: DeskCommand, truth: Account) -> Account? {
+  match command {
+    :change(:credit(person)) if not person.is_born_by(@year) => {
+      say("You have never heard of anyone by that name.")
+      none
+    }
+    :change(change) => draft.edited(change) catch e {
+      say(e.message)
+      return none
+    }
+    :omit_all => draft.blank()
+    :truth | :undo => truth
+    :carve => draft
+  }
+}
+
+// Returns the next command, after dealing with any mistakes and queries that come before it.
+fn Session.ask(edit self, choices: Str) -> Command {
+  loop {
+    Console.print("\n[{choices}]")
+    line = @input.read_line() else fail Quit {}
+    command = commands.parse(line.utf8_lossy()) catch e {
+      say(e.message)
+      continue
+    }
+
+    match command {
+      :quit => fail Quit {}
+      :query(query) => Console.print("\n{@page(query)}")
+      else => return command
+    }
+  }
+}
+
+fn Session.page(self, query: Query) -> Text {
+  match query {
+    :people => pages.people_in(@year)
+    :help => pages.help
+  }
+}
