@@ -6,7 +6,7 @@ import ./people { Person }
 pub type DeskCommand = change(Edit) | omit_all | truth | undo | carve
 
 // What can be asked at any prompt.
-pub type Query = people | help
+pub type Query = tablets | read(Int) | people | help
 
 pub type Command = desk(DeskCommand) | query(Query) | look | quit
 
@@ -15,6 +15,7 @@ pub table ParseError | message: Str {
   bad_part           | "Omit what? The name, outcome, number, mishap, or all."
   bad_factor         | "Inflate by a whole number, 2 or more, as in `inflate 3`. Plain `inflate` is tenfold."
   bad_person         | "Credit whom? `people` lists them."
+  bad_tablet         | "Read which tablet? Give its number, as in `read 1`."
 }
 
 pub fn parse(line: Str) -> Command {
@@ -34,6 +35,11 @@ pub fn parse(line: Str) -> Command {
     ["truth"] => :desk(:truth)
     ["undo"] => :desk(:undo)
     ["carve"] => :desk(:carve)
+    ["tablets"] => :query(:tablets)
+    ["read", word] | ["read", "tablet", word] => {
+      :query(:read(word.to_int() else fail ParseError.bad_tablet))
+    }
+    ["read", ..] => fail ParseError.bad_tablet
     ["people"] => :query(:people)
     ["help" | "?"] => :query(:help)
     ["look"] | [] => :look

@@ -3,8 +3,37 @@ import random
 import ./accounts { Account, Count, Outcome }
 import ./people { King, Person, Year }
 import ./stories { Story }
+import ./tablets { City, Place, Report, Survey }
 
-pub data Event { king: King, truth: Account }
+// Who else writes the event down.
+pub type Witness = nobody | clerk | foreigner(City)
+
+// `copy_for` is the city that will be sent a copy of the inscription.
+pub data Event { king: King, truth: Account, witness: Witness, copy_for: City? }
+
+pub const survey = Survey {
+  people: 60_000,
+  beasts: 20_000,
+  jars: 90_000,
+  boats: 800,
+  cubits: 3_000,
+}
+
+// What the witness writes, and where it ends up. A clerk notes who signed for how many. Foreigners
+// don't count, and call everything a failure even when it wasn't.
+pub fn Event.testimony(self) -> (Place, Report)? {
+  match @witness {
+    :nobody => none
+    :clerk => {
+      account = Account { ..@truth, outcome: none, has_mishap: false }
+      (:rubbish_pit, Report { account, source: :receipt })
+    }
+    :foreigner(city) => {
+      account = Account { ..@truth, outcome: :failure, count: none }
+      (:abroad(city), Report { account, source: :annal })
+    }
+  }
+}
 
 // A game's true number is between `least` and twice that.
 data Facts { king: King, doer: Person, outcome: Outcome, least: Count }
@@ -49,7 +78,7 @@ pub table recollection(story: Story) -> Str {
 // How many years into a reign each of its events comes.
 const years_into_reign = [2, 7]
 
-// A game's events, in order. Every game opens with the parade.
+// A game's events, in order. Every game opens with the parade, and sends news of it abroad.
 pub fn draw(seed: Int) -> List<Event> {
   var rng = random.new(seed), events = List<Event>()
   for king in King.all {
@@ -58,7 +87,9 @@ pub fn draw(seed: Int) -> List<Event> {
     stories.sort_by(story => story != :ford)
     for index, years in years_into_reign {
       truth = draw_truth(edit rng, stories[index], king.crowned + years)
-      events.push(Event { king, truth })
+      is_parade = truth.story == :ford
+      copy_for: City? = if is_parade or rng.below(3) > 0 { draw_city(edit rng) } else { none }
+      events.push(Event { king, truth, witness: draw_witness(edit rng), copy_for })
     }
   }
 
@@ -69,6 +100,16 @@ fn draw_truth(edit rng: random.Rng, story: Story, year: Year) -> Account {
   facts = facts_of(story)
   count = rng.between(facts.least, 2 * facts.least)
   Account { story, year, doer: facts.doer, outcome: facts.outcome, count, has_mishap: true }
+}
+
+fn draw_city(edit rng: random.Rng) -> City { City.all[rng.below(City.all.size)] }
+
+fn draw_witness(edit rng: random.Rng) -> Witness {
+  match rng.below(5) {
+    0 => :nobody
+    1 => :clerk
+    else => :foreigner(draw_city(edit rng))
+  }
 }
 
 test "a game has ten different events in order, and opens with the parade" (seed: Int) {

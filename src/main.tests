@@ -36,3 +36,13 @@ test "quitting, or the end of the input, ends the game" with scenarios {
     expect run_command("--seed x").exit_code == 2
   })
 }
+
+test "what was carved can be listed and read" with scenarios {
+  with_game(() => {
+    printed = play("credit oum; carve; tablets; read 1; read 3; read 0")
+    expect printed.contains("2 in the palace an inscription: the Battle of the Reed Ford")
+    expect printed.contains("There are 800 boats on both rivers.")
+    expect printed.contains("a copy: In the year 103 of the City, Oum, whose ways are mysterious")
+    expect printed.contains("You have no such tablet.")
+  })
+}

@@ -3,6 +3,8 @@ import ./accounts { Account }
 import ./inscriptions
 import ./people { King, Person, life_of }
 import ./prose
+import ./stories { Measure }
+import ./tablets { Place, Report, Tablet }
 
 pub const opening = """
   SCRIBE TO FIVE KINGS
@@ -24,6 +26,8 @@ pub const help = """
     undo          start the draft again
     carve         commit it to clay
   At any time:
+    tablets       list every tablet, and where it is
+    read N        read tablet N
     people        who can be named, and their dates
     look          see where you are
     help, quit
@@ -70,6 +74,79 @@ pub fn draft(account: Account, king: King) -> Text {
   ]
 
   "{quoted(inscriptions.stately(account, king))}\n  {parts.join("   ")}"
+}
+
+pub fn place_name(place: Place) -> Text {
+  match place {
+    :palace => "in the palace"
+    :abroad(city) => "in {city.title}"
+    :temple => "in the temple"
+    :rubbish_pit => "in a rubbish pit"
+    :tomb => "on a tomb"
+    :smashed => "in pieces"
+  }
+}
+
+// What kind of tablet it is, as in "a foreign annal".
+pub fn kind(tablet: Tablet) -> Text {
+  match tablet.writing {
+    :survey(_) => "the Great Survey"
+    :epitaph(person, _) => "{person.title}'s epitaph"
+    :report(report) => match report.source {
+      :inscription(_) if tablet.place is :abroad(_) => "a copy"
+      :inscription(colophon) if colophon.recut_under is not none => "a recut inscription"
+      :inscription(_) => "an inscription"
+      :annal => "a foreign annal"
+      :receipt => "a clerk's receipt"
+      :confession => "a confession"
+    }
+  }
+}
+
+fn label(tablet: Tablet) -> Text {
+  account = tablet.account() else return kind(tablet)
+  "{kind(tablet)}: {account.story.title()}"
+}
+
+pub fn catalogue(shelf: [Tablet]) -> Text {
+  shelf
+    .map(tablet => {
+      "{"{tablet.number}".pad_start(4)}  {place_name(tablet.place).pad_end(18)}{label(tablet)}"
+    })
+    .join("\n")
+}
+
+pub fn tablet_page(tablet: Tablet) -> Text {
+  title = "Tablet {tablet.number}, {place_name(tablet.place)}, {kind(tablet)}"
+  if tablet.place == :smashed { return "{title}. Nobody will read it again." }
+  match tablet.writing {
+    :report(report) => "{title}:\n{report_page(report)}"
+    :epitaph(person, life) => {
+      "{title}:\n{quoted("Here lies {person.title}, born in {life.born}, dead in {life.died}.")}"
+    }
+    :survey(survey) => {
+      lines = Measure.all.map(measure => {
+        quoted("There are {survey.limit(measure).with_commas()} {measure.scope}.")
+      })
+
+      "{title}:\n{lines.join("\n")}"
+    }
+  }
+}
+
+fn report_page(report: Report) -> Text {
+  account = report.account
+  told = inscriptions.plain(account)
+  match report.source {
+    :inscription(colophon) => {
+      text = quoted(inscriptions.stately(account, colophon.cut_under))
+      king = colophon.recut_under else return text
+      "{text}\n  It shows the marks of recutting under {king.title()}."
+    }
+    :annal => quoted("Year {account.year}. More news of those idiots in Ummara. {told}")
+    :receipt => quoted("Year {account.year}. {told} Sandwiches for same: paid.")
+    :confession => quoted("I, the scribe, swear to this of the year {account.year}. {told}")
+  }
 }
 
 test "the list of people doesn't tell the future" {

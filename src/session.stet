@@ -2,20 +2,22 @@
 import io
 import ./accounts { Account }
 import ./commands { Command, DeskCommand, Query }
+import ./court { Court }
 import ./events { Event }
 import ./inscriptions
+import ./narration
 import ./pages
 import ./prose
 
 // The player typed `quit`, or the input ended.
 type Quit {}
 
-unique type Session { input: io.Reader, year: Int = 0 }
+unique type Session { input: io.Reader, court: Court, year: Int = 0 }
 
 pub fn play(seed: Int) {
   Console.print(pages.opening)
   Console.print("\nThis is game {seed}. Type `help` at any time.")
-  var session = Session { input: io.stdin() }
+  var session = Session { input: io.stdin(), court: Court.new() }
   session.serve(seed) catch Quit(_) { say("You put down your stylus and go to look at the river.") }
 }
 
@@ -31,8 +33,9 @@ fn Session.record(edit self, event: Event) {
   Console.print(pages.heading("Year {truth.year}: {truth.story.title()}"))
   say(events.recollection(truth.story))
   say("What happened: {inscriptions.plain(truth)}")
+  say(narration.risks(event))
   account = @compose(event)
-  say(if account.is_blank() { "You carve nothing." } else { "You carve it." })
+  say(narration.carving(@court.record(event, account)))
 }
 
 // Lets the player work on a draft, and returns it once it's to be carved.
@@ -86,6 +89,11 @@ fn Session.ask(edit self, choices: Str) -> Command {
 
 fn Session.page(self, query: Query) -> Text {
   match query {
+    :tablets => pages.catalogue(@court.archive.tablets)
+    :read(number) => {
+      @court.archive.get(number).map(tablet => pages.tablet_page(tablet))
+        else "You have no such tablet. `tablets` lists them."
+    }
     :people => pages.people_in(@year)
     :help => pages.help
   }

@@ -1,0 +1,27 @@
+// Every tablet in the world. This is the only module that can change one.
+import ./tablets { Place, Tablet, Writing }
+
+pub type Archive { pub readonly tablets: List<Tablet> = [] }
+  claim every index, tablet in @tablets { tablet.number == index + 1 }
+  claim every method { keeps_what_left(old @tablets, @tablets) }
+
+// No tablet outside the palace has been changed, moved or taken away.
+pub spec fn keeps_what_left(before: [Tablet], after: [Tablet]) -> Bool {
+  before.size <= after.size
+    and every index, tablet in before { tablet.place == :palace or after[index] == tablet }
+}
+
+pub fn Archive.new() -> Archive { Archive {} }
+
+pub fn Archive.get(self, number: Int) -> Tablet? {
+  if 1 <= number <= @tablets.size { @tablets[number - 1] } else { none }
+}
+
+pub fn Archive.add(edit self, place: Place, writing: Writing) -> Tablet {
+  claim result.place == place and result.writing == writing
+  claim @tablets == old @tablets + [result]
+
+  tablet = Tablet { number: @tablets.size + 1, place, writing }
+  @tablets.push(tablet)
+  tablet
+}

@@ -1,0 +1,18 @@
+fn parade() -> Event {
+  Event { ..events.draw(1)[0], copy_for: :tesh, witness: :foreigner(:qarn) }
+}
+
+test "a carving leaves a tablet at home, a copy abroad, and the witness's own version" {
+  var court = Court.new()
+  event = parade()
+  boast = event.truth.edited(:reverse)
+  expect court.record(event, boast).map(tablet => tablet.number) == [2, 3]
+  expect court.archive.tablets[1..].map(tablet => (tablet.place, tablet.account()?.outcome))
+    == [(:palace, :triumph), (:abroad(:tesh), :triumph), (:abroad(:qarn), :failure)]
+}
+
+test "carving nothing doesn't silence the witness" {
+  var court = Court.new()
+  expect court.record(parade(), parade().truth.blank()).is_empty()
+  expect court.archive.tablets.map(tablet => tablet.place) == [:palace, :abroad(:qarn)]
+}

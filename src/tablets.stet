@@ -1,0 +1,49 @@
+// What a tablet is: some writing, and the place where it lies.
+import ./accounts { Account }
+import ./people { King, Life, Person }
+import ./stories { Measure }
+
+pub table City | title: Str {
+  tesh         | "Tesh"
+  qarn         | "Qarn"
+  ilvany       | "Ilvany"
+}
+
+pub type Place = palace | abroad(City) | temple | rubbish_pit | tomb | smashed
+
+// Anyone can see under which king an inscription was cut, and under which it was last recut.
+pub data Colophon { cut_under: King, recut_under: King? = none }
+
+pub type Source = inscription(Colophon) | annal | receipt | confession
+pub data Report { account: Account, source: Source }
+
+// The most that there is of everything.
+pub data Survey { people: Int, beasts: Int, jars: Int, boats: Int, cubits: Int }
+
+pub fn Survey.limit(self, measure: Measure) -> Int {
+  match measure {
+    :people => @people
+    :beasts => @beasts
+    :jars => @jars
+    :boats => @boats
+    :cubits => @cubits
+  }
+}
+
+pub type Writing = report(Report) | survey(Survey) | epitaph(Person, Life)
+
+pub data Tablet { number: Int, place: Place, writing: Writing }
+
+pub fn Tablet.report(self) -> Report? {
+  if @writing is :report(report) { report } else { none }
+}
+
+pub fn Tablet.account(self) -> Account? { @report()?.account }
+
+pub fn Tablet.colophon(self) -> Colophon? {
+  if @report()?.source is some(:inscription(colophon)) { colophon } else { none }
+}
+
+pub fn inscription(account: Account, colophon: Colophon) -> Writing {
+  :report(Report { account, source: :inscription(colophon) })
+}
