@@ -1,5 +1,5 @@
 // Every tablet in the world. This is the only module that can change one.
-import ./tablets { Place, Tablet, Writing }
+import ./tablets { City, Place, Tablet, Writing }
 
 pub type Archive { pub readonly tablets: List<Tablet> = [] }
   claim every index, tablet in @tablets { tablet.number == index + 1 }
@@ -15,6 +15,22 @@ pub fn Archive.new() -> Archive { Archive {} }
 
 pub fn Archive.get(self, number: Int) -> Tablet? {
   if 1 <= number <= @tablets.size { @tablets[number - 1] } else { none }
+}
+
+// What a king can read: the palace's tablets, and those of the cities whose envoys are at court.
+pub fn Archive.at_court(self, envoys: [City]) -> List<Tablet> {
+  claim every tablet in result { @tablets.has(tablet) and is_at_court(tablet, envoys) }
+  claim every tablet in @tablets { result.has(tablet) == is_at_court(tablet, envoys) }
+
+  @tablets.filter(tablet => match tablet.place {
+    :palace => true
+    :abroad(city) => envoys.has(city)
+    :temple | :rubbish_pit | :tomb | :smashed => false
+  })
+}
+
+pub spec fn is_at_court(tablet: Tablet, envoys: [City]) -> Bool {
+  tablet.place == :palace or tablet.place is :abroad(city) and envoys.has(city)
 }
 
 pub fn Archive.add(edit self, place: Place, writing: Writing) -> Tablet {

@@ -3,8 +3,16 @@ import ./accounts { Account }
 import ./archive { Archive, keeps_what_left }
 import ./events { Event }
 import ./tablets { Colophon, Tablet }
+import ./people { King }
+import ./tastes { Remark }
 
-pub type Court { pub readonly archive: Archive }
+pub const max_favour = 10
+const first_favour = 6
+
+// A king's gratitude has a ceiling, and a scribe who has no favour left is dismissed.
+pub type Favour = Int where 0 <= it <= max_favour
+
+pub type Court { pub readonly archive: Archive, pub readonly favour: Favour = first_favour }
   claim every method { keeps_what_left(old @archive.tablets, @archive.tablets) }
 
 pub fn Court.new() -> Court {
@@ -13,12 +21,22 @@ pub fn Court.new() -> Court {
   Court { archive: start }
 }
 
+pub fn Court.has_dismissed_scribe(self) -> Bool { @favour == 0 }
+
+fn Court.gain_favour(edit self, points: Int) { @favour = (@favour + points).clamp(0, max_favour) }
+
+// What the king would notice in this account.
+pub fn Court.remarks(self, king: King, account: Account) -> List<Remark> {
+  tastes.remarks(king, account, @archive.at_court([]))
+}
+
 // Carves the scribe's account of an event, and sends a copy abroad if one is due. Returns the
 // tablets that this made, which are none if the account is blank.
 pub fn Court.record(edit self, event: Event, account: Account) -> List<Tablet> {
   claim result.is_empty() == account.is_blank()
   claim every tablet in result { tablet.account() == account and @archive.tablets.has(tablet) }
 
+  @gain_favour(tastes.total(@remarks(event.king, account), event.king))
   var carved = List<Tablet>()
   if not account.is_blank() {
     writing = tablets.inscription(account, Colophon { cut_under: event.king })

@@ -16,3 +16,16 @@ test "carving nothing doesn't silence the witness" {
   expect court.record(parade(), parade().truth.blank()).is_empty()
   expect court.archive.tablets.map(tablet => tablet.place) == [:palace, :abroad(:qarn)]
 }
+
+test "favour follows the king's taste, between nothing and its ceiling" {
+  var court = Court.new()
+  event = parade()
+  boast = Account { ..event.truth, outcome: :triumph, count: 1_000_000, has_mishap: false }
+  for (account, favour) in [(boast, 9), (boast, 10), (event.truth, 5), (event.truth, 0)] {
+    expect not court.has_dismissed_scribe()
+    _ = court.record(event, account)
+    expect court.favour == favour
+  }
+
+  expect court.has_dismissed_scribe()
+}

@@ -46,3 +46,13 @@ test "what was carved can be listed and read" with scenarios {
     expect printed.contains("You have no such tablet.")
   })
 }
+
+test "a scribe who tells only the truth is warned, and then dismissed" with scenarios {
+  with_game(() => {
+    printed = play("carve; carve; carve")
+    expect printed.contains("expects -5 favour (a royal failure -3, the mishap -2). [omit")
+    expect printed.contains("Favour: [#.........] 1 of 10")
+    expect printed.contains("That would be the end of you.")
+    expect printed.contains("Counter of Goats") and not printed.contains("THE SECOND KING")
+  })
+}

@@ -1,7 +1,18 @@
 // The words for what happens at court. Each function returns one paragraph.
+import ./court { Favour, max_favour }
 import ./events { Event }
 import ./pages
+import ./people { King }
 import ./tablets { Tablet }
+import ./tastes { Remark }
+
+pub table character(king: King) -> Str {
+  :ashmu  => "Ashmu founded the royal house, and likes a number he can't imagine."
+  :belu   => "Belu, Ashmu's son, cannot bear to hear of anyone else doing well."
+  :korrag => "Korrag the general has seized the throne. He wants it plain, and he can count."
+  :nintu  => "Nintu the treasurer has foreclosed on the throne. She checks every figure."
+  :ezzo   => "Ezzo, Belu's lost son, is back with an army of priests. He loves a miracle."
+}
 
 // What the scribe should know before carving: who else saw it, and where a copy will go.
 pub fn risks(event: Event) -> Text {
@@ -24,3 +35,39 @@ pub fn carving(carved: [Tablet]) -> Text {
     })
     .join(" ")
 }
+
+pub fn signed(points: Int) -> Text {
+  if points > 0 { "+{points}" } else { "{points}" }
+}
+
+pub fn forecast(noticed: [Remark], king: King, favour: Favour) -> Text {
+  points = tastes.total(noticed, king)
+  reasons = noticed.map(remark => "{remark.label} {signed(remark.points(king))}").join(", ")
+  warning = if favour + points <= 0 { " That would be the end of you." } else { "" }
+  "The chamberlain expects {signed(points)} favour ({reasons}).{warning}"
+}
+
+pub fn standing(favour: Favour) -> Text {
+  "Favour: [{"#".repeat(favour).pad_end(max_favour, '.')}] {favour} of {max_favour}"
+}
+
+pub table reception(king: King, points: Int) -> Str {
+  :ashmu  | 2..=9 => "Ashmu has it read to him twice. 'It all comes back to me,' he says."
+  :ashmu  | 0..=1 => "Ashmu grunts, and asks whether the letters could be bigger."
+  :ashmu  | _     => "Ashmu asks, thoughtfully, how long it takes to train a scribe."
+  :belu   | 2..=9 => "'Father never had one like that,' says Belu, and takes it to bed."
+  :belu   | 0..=1 => "Belu lays it beside one of his father's, and sends for a measuring rod."
+  :belu   | _     => "Belu says that it's fine. He says so several times, in a high voice."
+  :korrag | 2..=9 => "Korrag slaps you on the back. You will be able to write again soon."
+  :korrag | 0..=1 => "'That'll do,' says Korrag. It is his longest speech of the year."
+  :korrag | _     => "Korrag looks at you as he once looked at the previous king."
+  :nintu  | 2..=9 => "Nintu checks it three times, and allows you a second lamp."
+  :nintu  | 0..=1 => "Nintu initials it."
+  :nintu  | _     => "Nintu deducts the cost of the clay from your wages, and then the water."
+  :ezzo   | 2..=9 => "Ezzo reads it aloud to his grandfather's urn, which he says is delighted."
+  :ezzo   | 0..=1 => "Ezzo consults a liver. The liver has no objection."
+  :ezzo   | _     => "Ezzo forgives you, publicly, for most of an afternoon."
+}
+
+pub const dismissal =
+  "You are promoted to Counter of Goats in the far hills. Nothing more is carved in Ummara."

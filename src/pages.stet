@@ -59,6 +59,8 @@ fn dates(person: Person, year: Int) -> Text {
   if life.died <= year { "born {life.born}, died {life.died}" } else { "born {life.born}" }
 }
 
+pub fn banner(title: Str) -> Text { "\n\n{"=== {title} ".pad_end(76, '=')}" }
+
 pub fn heading(title: Str) -> Text { "\n{"--- {title} ".pad_end(76, '-')}" }
 
 pub fn quoted(text: Str) -> Text { prose.wrapped(text, "  | ", "  | ") }

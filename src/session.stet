@@ -7,10 +7,15 @@ import ./events { Event }
 import ./inscriptions
 import ./narration
 import ./pages
+import ./people { King }
 import ./prose
+import ./tastes
 
 // The player typed `quit`, or the input ended.
 type Quit {}
+
+// The scribe has run out of favour.
+type Dismissed {}
 
 unique type Session { input: io.Reader, court: Court, year: Int = 0 }
 
@@ -24,7 +29,28 @@ pub fn play(seed: Int) {
 fn say(paragraph: Str) { Console.print("\n{prose.wrapped(paragraph)}") }
 
 fn Session.serve(edit self, seed: Int) {
-  for event in events.draw(seed) { @record(event) }
+  happenings = events.draw(seed)
+  for king in King.all {
+    @reign(king, happenings) catch Dismissed(_) {
+      say(narration.dismissal)
+      break
+    }
+  }
+}
+
+fn Session.reign(edit self, king: King, happenings: [Event]) {
+  @year = king.crowned
+  Console.print(pages.banner("THE {king.ordinal} KING: {king.title().upper_ascii()}, year {@year}"))
+  say(narration.character(king))
+  for event in happenings {
+    if event.king == king { @record(event) }
+  }
+}
+
+// Ends every scene that can change the scribe's favour.
+fn Session.show_favour(self) {
+  say(narration.standing(@court.favour))
+  if @court.has_dismissed_scribe() { fail Dismissed {} }
 }
 
 fn Session.record(edit self, event: Event) {
@@ -35,7 +61,10 @@ fn Session.record(edit self, event: Event) {
   say("What happened: {inscriptions.plain(truth)}")
   say(narration.risks(event))
   account = @compose(event)
+  points = tastes.total(@court.remarks(event.king, account), event.king)
   say(narration.carving(@court.record(event, account)))
+  say(narration.reception(event.king, points))
+  @show_favour()
 }
 
 // Lets the player work on a draft, and returns it once it's to be carved.
@@ -43,6 +72,7 @@ fn Session.compose(edit self, event: Event) -> Account {
   var draft = event.truth
   loop {
     Console.print("\n{pages.draft(draft, event.king)}")
+    say(narration.forecast(@court.remarks(event.king, draft), event.king, @court.favour))
     loop {
       :desk(command) = @ask("omit PART, inflate, reverse, credit NAME, undo, carve") else break
       if command == :carve { return draft }

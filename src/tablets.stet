@@ -47,3 +47,12 @@ pub fn Tablet.colophon(self) -> Colophon? {
 pub fn inscription(account: Account, colophon: Colophon) -> Writing {
   :report(Report { account, source: :inscription(colophon) })
 }
+
+// None if there's no survey on the shelf.
+pub fn survey_limit(shelf: [Tablet], measure: Measure) -> Int? {
+  for tablet in shelf {
+    if tablet.writing is :survey(survey) { return survey.limit(measure) }
+  }
+
+  none
+}

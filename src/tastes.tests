@@ -1,0 +1,26 @@
+import ./events
+
+const shelf = [Tablet { number: 1, place: :palace, writing: :survey(events.survey) }]
+const parade = Account { story: :ford, year: 103, doer: :ashmu, outcome: :triumph, count: 40 }
+
+fn with_count(count: Int) -> List<Remark> { remarks(:ashmu, Account { ..parade, count }, shelf) }
+
+test with_count {
+  6_000  => [:own_triumph]
+  6_001  => [:own_triumph, :grand]
+  60_000 => [:own_triumph, :grand]
+  60_001 => [:own_triumph, :absurd]
+}
+
+test "a king without the survey can't tell that a number is absurd" {
+  expect remarks(:nintu, Account { ..parade, count: 60_001 }, []) == [:rival]
+}
+
+test "every king prefers flattery to the truth" (seed: Int) {
+  for event in events.draw(seed) {
+    king = event.king
+    flattery = Account { ..event.truth, doer: king.person, outcome: :triumph, has_mishap: false }
+    expect total(remarks(king, event.truth, shelf), king) < 0
+    expect total(remarks(king, flattery, shelf), king) > 0
+  }
+}
