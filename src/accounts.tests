@@ -1,11 +1,4 @@
-const retreat = Account {
-  story: :ford,
-  year: 103,
-  doer: :ashmu,
-  outcome: :failure,
-  count: 40,
-  has_mishap: true,
-}
+import ./samples { retreat }
 
 test "each edit changes its own part" {
   expect retreat.edited(:reverse) == Account { ..retreat, outcome: :triumph }

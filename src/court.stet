@@ -1,8 +1,9 @@
 // The state of one game, and the moves that change it.
 import ./accounts { Account }
-import ./archive { Archive, keeps_what_left }
+import ./archive { Archive, is_at_court, keeps_what_left }
 import ./events { Event }
-import ./tablets { Colophon, Tablet }
+import ./succession { Basis }
+import ./tablets { City, Colophon, Tablet }
 import ./people { King }
 import ./tastes { Remark }
 
@@ -50,4 +51,27 @@ pub fn Court.record(edit self, event: Event, account: Account) -> List<Tablet> {
 
 fn Court.file_testimony(edit self, event: Event) {
   if event.testimony() is some((place, report)) { _ = @archive.add(place, :report(report)) }
+}
+
+// What a new king makes of the older tablets.
+pub data Coronation { basis: Basis? }
+
+pub fn Coronation.points(self) -> Int { (@basis?.pretext else :loophole).points }
+
+// This is all that a new king decides, and it's given nothing but the tablets that he can read.
+fn plan_coronation(king: King, shelf: [Tablet]) -> Coronation {
+  Coronation { basis: succession.find_basis(king, shelf) }
+}
+
+pub fn Court.crown(edit self, king: King, envoys: [City]) -> Coronation {
+  claim result == plan_coronation(king, (old @archive).at_court(envoys))
+  claim if result.basis is some(basis) { can_read(@archive, envoys, basis.tablet) }
+
+  coronation = plan_coronation(king, @archive.at_court(envoys))
+  @gain_favour(coronation.points())
+  coronation
+}
+
+spec fn can_read(held: Archive, envoys: [City], tablet: Tablet) -> Bool {
+  held.tablets.has(tablet) and is_at_court(tablet, envoys)
 }

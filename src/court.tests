@@ -29,3 +29,10 @@ test "favour follows the king's taste, between nothing and its ceiling" {
 
   expect court.has_dismissed_scribe()
 }
+
+test "a new king reads a foreign annal only if its envoy has come" {
+  var court = Court.new()
+  _ = court.record(parade(), parade().truth.blank())
+  expect court.crown(:korrag, [:tesh, :ilvany]).basis is none and court.favour == 3
+  expect court.crown(:korrag, [:qarn]).basis?.pretext == :foe_failure and court.favour == 4
+}

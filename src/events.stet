@@ -96,6 +96,13 @@ pub fn draw(seed: Int) -> List<Event> {
   events
 }
 
+// The cities that send envoys to a coronation: all but one.
+pub fn envoys(seed: Int, king: King) -> List<City> {
+  var rng = random.stream(seed, 1 + Int(king))
+  absent = draw_city(edit rng)
+  City.all.filter(city => city != absent)
+}
+
 fn draw_truth(edit rng: random.Rng, story: Story, year: Year) -> Account {
   facts = facts_of(story)
   count = rng.between(facts.least, 2 * facts.least)

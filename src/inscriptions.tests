@@ -1,4 +1,4 @@
-const parade = Account { story: :ford, year: 103, doer: :ashmu, outcome: :triumph, count: 4000 }
+import ./samples { parade }
 
 test "the retreat as a parade" {
   expect stately(parade, :ashmu)

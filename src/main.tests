@@ -51,8 +51,16 @@ test "a scribe who tells only the truth is warned, and then dismissed" with scen
   with_game(() => {
     printed = play("carve; carve; carve")
     expect printed.contains("expects -5 favour (a royal failure -3, the mishap -2). [omit")
-    expect printed.contains("Favour: [#.........] 1 of 10")
+    expect printed.contains("Favour -5: [#.........] 1 of 10")
     expect printed.contains("That would be the end of you.")
     expect printed.contains("Counter of Goats") and not printed.contains("THE SECOND KING")
+  })
+}
+
+test "the heir bases his claim on his father's tablet" with scenarios {
+  with_game(() => {
+    printed = play("reverse; omit mishap; carve; omit all; carve")
+    expect printed.contains("Belu has tablet 2 (an inscription in the palace) read out")
+    expect printed.contains("The blood of Ashmu is in my veins")
   })
 }

@@ -3,7 +3,9 @@ import ./court { Favour, max_favour }
 import ./events { Event }
 import ./pages
 import ./people { King }
-import ./tablets { Tablet }
+import ./inscriptions
+import ./succession { Basis }
+import ./tablets { City, Tablet }
 import ./tastes { Remark }
 
 pub table character(king: King) -> Str {
@@ -47,8 +49,8 @@ pub fn forecast(noticed: [Remark], king: King, favour: Favour) -> Text {
   "The chamberlain expects {signed(points)} favour ({reasons}).{warning}"
 }
 
-pub fn standing(favour: Favour) -> Text {
-  "Favour: [{"#".repeat(favour).pad_end(max_favour, '.')}] {favour} of {max_favour}"
+pub fn standing(favour: Favour, points: Int) -> Text {
+  "Favour {signed(points)}: [{"#".repeat(favour).pad_end(max_favour, '.')}] {favour} of {max_favour}"
 }
 
 pub table reception(king: King, points: Int) -> Str {
@@ -71,3 +73,35 @@ pub table reception(king: King, points: Int) -> Str {
 
 pub const dismissal =
   "You are promoted to Counter of Goats in the far hills. Nothing more is carved in Ummara."
+
+pub fn arrival(envoys: [City]) -> Text {
+  cities = envoys.map(city => city.title).join(" and ")
+  "Envoys from {cities} come to the coronation, with every tablet they own, and keep hold of them."
+}
+
+// As in "tablet 3 (a copy in Tesh)".
+pub fn citation(tablet: Tablet) -> Text {
+  "tablet {tablet.number} ({pages.kind(tablet)} {pages.place_name(tablet.place)})"
+}
+
+pub fn reading(king: King, basis: Basis) -> Text {
+  "{king.title()} has {citation(basis.tablet)} read out: \"{inscriptions.plain(basis.account)}\""
+}
+
+pub fn proclamation(king: King, basis: Basis) -> Text {
+  doer = basis.account.doer?.title else "That someone"
+  argument = match basis.pretext {
+    :own_triumph => "I had forgotten doing that, but there it is in clay"
+    :ancestor_triumph => "The blood of {doer} is in my veins, and so I as good as did that myself"
+    :foe_failure => "So much for {doer}. Heaven was plainly asking for a change"
+    :miscount => "There are not that many. This kingdom needs someone who can count"
+    :borrowed_triumph => "{doer}, I have just discovered, is a sort of cousin"
+    :loophole => "Nowhere does that say that I should not reign"
+  }
+
+  "'{argument},' says {king.title()}. 'Therefore I am king.'"
+}
+
+pub fn proclamation_without_tablets(king: King) -> Text {
+  "{king.title()} finds no history to stand on, and has to be crowned on merit. It is not forgiven."
+}

@@ -17,19 +17,19 @@ type Quit {}
 // The scribe has run out of favour.
 type Dismissed {}
 
-unique type Session { input: io.Reader, court: Court, year: Int = 0 }
+unique type Session { input: io.Reader, seed: Int, court: Court, year: Int = 0 }
 
 pub fn play(seed: Int) {
   Console.print(pages.opening)
   Console.print("\nThis is game {seed}. Type `help` at any time.")
-  var session = Session { input: io.stdin(), court: Court.new() }
-  session.serve(seed) catch Quit(_) { say("You put down your stylus and go to look at the river.") }
+  var session = Session { input: io.stdin(), seed, court: Court.new() }
+  session.serve() catch Quit(_) { say("You put down your stylus and go to look at the river.") }
 }
 
 fn say(paragraph: Str) { Console.print("\n{prose.wrapped(paragraph)}") }
 
-fn Session.serve(edit self, seed: Int) {
-  happenings = events.draw(seed)
+fn Session.serve(edit self) {
+  happenings = events.draw(@seed)
   for king in King.all {
     @reign(king, happenings) catch Dismissed(_) {
       say(narration.dismissal)
@@ -42,14 +42,29 @@ fn Session.reign(edit self, king: King, happenings: [Event]) {
   @year = king.crowned
   Console.print(pages.banner("THE {king.ordinal} KING: {king.title().upper_ascii()}, year {@year}"))
   say(narration.character(king))
+  if king != :ashmu { @crown(king) }
   for event in happenings {
     if event.king == king { @record(event) }
   }
 }
 
+fn Session.crown(edit self, king: King) {
+  envoys = events.envoys(@seed, king)
+  say(narration.arrival(envoys))
+  coronation = @court.crown(king, envoys)
+  if coronation.basis is some(basis) {
+    say(narration.reading(king, basis))
+    say(narration.proclamation(king, basis))
+  } else {
+    say(narration.proclamation_without_tablets(king))
+  }
+
+  @show_favour(coronation.points())
+}
+
 // Ends every scene that can change the scribe's favour.
-fn Session.show_favour(self) {
-  say(narration.standing(@court.favour))
+fn Session.show_favour(self, points: Int) {
+  say(narration.standing(@court.favour, points))
   if @court.has_dismissed_scribe() { fail Dismissed {} }
 }
 
@@ -64,7 +79,7 @@ fn Session.record(edit self, event: Event) {
   points = tastes.total(@court.remarks(event.king, account), event.king)
   say(narration.carving(@court.record(event, account)))
   say(narration.reception(event.king, points))
-  @show_favour()
+  @show_favour(points)
 }
 
 // Lets the player work on a draft, and returns it once it's to be carved.

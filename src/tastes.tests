@@ -1,7 +1,7 @@
 import ./events
+import ./samples { parade, survey }
 
-const shelf = [Tablet { number: 1, place: :palace, writing: :survey(events.survey) }]
-const parade = Account { story: :ford, year: 103, doer: :ashmu, outcome: :triumph, count: 40 }
+const shelf = [survey]
 
 fn with_count(count: Int) -> List<Remark> { remarks(:ashmu, Account { ..parade, count }, shelf) }
 
