@@ -41,3 +41,27 @@ pub fn Archive.add(edit self, place: Place, writing: Writing) -> Tablet {
   @tablets.push(tablet)
   tablet
 }
+
+// The tablet isn't in the palace.
+pub type BeyondReach {}
+
+pub fn Archive.recut(edit self, number: Int, writing: Writing) {
+  claim succeeds == ((old self).get(number)?.place == :palace)
+  claim if succeeds { @get(number)?.writing == writing }
+
+  index = @index_in_palace(number)
+  @tablets[index].writing = writing
+}
+
+pub fn Archive.smash(edit self, number: Int) {
+  claim succeeds == ((old self).get(number)?.place == :palace)
+  claim if succeeds { @get(number)?.place == :smashed }
+
+  index = @index_in_palace(number)
+  @tablets[index].place = :smashed
+}
+
+fn Archive.index_in_palace(self, number: Int) -> Int {
+  if @get(number)?.place != :palace { fail BeyondReach {} }
+  number - 1
+}

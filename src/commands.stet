@@ -5,10 +5,13 @@ import ./people { Person }
 // What can be done to the draft on the desk.
 pub type DeskCommand = change(Edit) | omit_all | truth | undo | carve
 
+// The short answers to an order to revise a tablet.
+pub type Reply = obey | refuse | smash
+
 // What can be asked at any prompt.
 pub type Query = tablets | read(Int) | people | help
 
-pub type Command = desk(DeskCommand) | query(Query) | look | quit
+pub type Command = desk(DeskCommand) | reply(Reply) | query(Query) | look | quit
 
 pub table ParseError | message: Str {
   unknown            | "That is not a thing that scribes do. Try `help`."
@@ -35,6 +38,9 @@ pub fn parse(line: Str) -> Command {
     ["truth"] => :desk(:truth)
     ["undo"] => :desk(:undo)
     ["carve"] => :desk(:carve)
+    ["obey"] => :reply(:obey)
+    ["refuse"] => :reply(:refuse)
+    ["smash"] => :reply(:smash)
     ["tablets"] => :query(:tablets)
     ["read", word] | ["read", "tablet", word] => {
       :query(:read(word.to_int() else fail ParseError.bad_tablet))

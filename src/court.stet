@@ -4,6 +4,7 @@ import ./archive { Archive, is_at_court, keeps_what_left }
 import ./events { Event }
 import ./succession { Basis }
 import ./tablets { City, Colophon, Tablet }
+import ./orders { Order, Response }
 import ./people { King }
 import ./tastes { Remark }
 
@@ -54,18 +55,20 @@ fn Court.file_testimony(edit self, event: Event) {
 }
 
 // What a new king makes of the older tablets.
-pub data Coronation { basis: Basis? }
+pub data Coronation { basis: Basis?, orders: List<Order> }
 
 pub fn Coronation.points(self) -> Int { (@basis?.pretext else :loophole).points }
 
 // This is all that a new king decides, and it's given nothing but the tablets that he can read.
 fn plan_coronation(king: King, shelf: [Tablet]) -> Coronation {
-  Coronation { basis: succession.find_basis(king, shelf) }
+  basis = succession.find_basis(king, shelf)
+  Coronation { basis, orders: orders.issue(king, shelf, basis?.tablet) }
 }
 
 pub fn Court.crown(edit self, king: King, envoys: [City]) -> Coronation {
   claim result == plan_coronation(king, (old @archive).at_court(envoys))
   claim if result.basis is some(basis) { can_read(@archive, envoys, basis.tablet) }
+  claim every order in result.orders { can_read(@archive, [], order.tablet) }
 
   coronation = plan_coronation(king, @archive.at_court(envoys))
   @gain_favour(coronation.points())
@@ -74,4 +77,20 @@ pub fn Court.crown(edit self, king: King, envoys: [City]) -> Coronation {
 
 spec fn can_read(held: Archive, envoys: [City], tablet: Tablet) -> Bool {
   held.tablets.has(tablet) and is_at_court(tablet, envoys)
+}
+
+// Answers an order with a new account for its tablet. A blank one smashes the tablet, and an
+// unchanged one leaves it without a mark.
+pub fn Court.revise(edit self, order: Order, revised: Account) -> Response {
+  number = order.tablet.number
+  if revised.is_blank() {
+    @archive.smash(number)
+  } else if revised != order.account {
+    colophon = Colophon { ..order.colophon, recut_under: order.king }
+    @archive.recut(number, tablets.inscription(revised, colophon))
+  }
+
+  response = order.response_to(revised)
+  @gain_favour(response.points)
+  response
 }

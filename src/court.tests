@@ -36,3 +36,35 @@ test "a new king reads a foreign annal only if its envoy has come" {
   expect court.crown(:korrag, [:tesh, :ilvany]).basis is none and court.favour == 3
   expect court.crown(:korrag, [:qarn]).basis?.pretext == :foe_failure and court.favour == 4
 }
+
+// A court in which Belu has ordered a change to tablet 2, whose copy is tablet 3.
+fn court_with_order() -> (Court, Order) {
+  var court = Court.new()
+  _ = court.record(parade(), Account { ..parade().truth, has_mishap: false })
+  _ = court.record(events.draw(1)[1], Account { ..events.draw(1)[1].truth, doer: :oum })
+  order = court.crown(:belu, []).orders[0]
+  (court, order)
+}
+
+test "a revision changes the palace's tablet, and not its copy" {
+  var (court, order) = court_with_order()
+  abroad = court.archive.tablets[2]
+  revised = each(order.demand.applied_to(order.account), order.account.blank(), order.account)
+  response = court.revise(order, revised)
+  home = court.archive.tablets[1]
+  expect court.archive.tablets[2] == abroad and abroad.account() == order.account
+  match response {
+    :obeyed => expect home.account() == revised and home.colophon()?.recut_under == :belu
+    :smashed => expect home.place == :smashed
+    :defied => expect home == order.tablet
+  }
+}
+
+test "not even a forged order reaches a copy" {
+  var (court, order) = court_with_order()
+  forged = Order { ..order, tablet: court.archive.tablets[2] }
+  expect court.revise(
+    forged,
+    each(parade().truth, parade().truth.blank()),
+  ) fails archive.BeyondReach {}
+}

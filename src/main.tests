@@ -64,3 +64,17 @@ test "the heir bases his claim on his father's tablet" with scenarios {
     expect printed.contains("The blood of Ashmu is in my veins")
   })
 }
+
+const two_boasts = "reverse; omit mishap; carve; credit ashmu; omit mishap; carve"
+
+test "an order can be obeyed, refused, dodged or met in the scribe's own way" with scenarios {
+  with_game(() => {
+    obeyed = play("{two_boasts}; obey; read 2; read 3")
+    expect obeyed.contains("a recut inscription: In the year 103 of the City, Belu the Also")
+    expect obeyed.contains("a copy: In the year 103 of the City, Ashmu the Immense")
+    expect play("{two_boasts}; refuse").contains("so are the mines. Favour -2")
+    expect play("{two_boasts}; smash; read 2").contains("Nobody will read it again.")
+    expect play("{two_boasts}; truth; reverse; credit belu").contains("This meets the order")
+    expect play("obey").contains("This is not the moment")
+  })
+}

@@ -1,6 +1,7 @@
 // The words for what happens at court. Each function returns one paragraph.
 import ./court { Favour, max_favour }
 import ./events { Event }
+import ./orders { Order, Response }
 import ./pages
 import ./people { King }
 import ./inscriptions
@@ -45,8 +46,11 @@ pub fn signed(points: Int) -> Text {
 pub fn forecast(noticed: [Remark], king: King, favour: Favour) -> Text {
   points = tastes.total(noticed, king)
   reasons = noticed.map(remark => "{remark.label} {signed(remark.points(king))}").join(", ")
-  warning = if favour + points <= 0 { " That would be the end of you." } else { "" }
-  "The chamberlain expects {signed(points)} favour ({reasons}).{warning}"
+  "The chamberlain expects {signed(points)} favour ({reasons}).{warning(favour, points)}"
+}
+
+fn warning(favour: Favour, points: Int) -> Str {
+  if favour + points <= 0 { " That would be the end of you." } else { "" }
 }
 
 pub fn standing(favour: Favour, points: Int) -> Text {
@@ -70,6 +74,8 @@ pub table reception(king: King, points: Int) -> Str {
   :ezzo   | 0..=1 => "Ezzo consults a liver. The liver has no objection."
   :ezzo   | _     => "Ezzo forgives you, publicly, for most of an afternoon."
 }
+
+pub const not_now = "This is not the moment for that."
 
 pub const dismissal =
   "You are promoted to Counter of Goats in the far hills. Nothing more is carved in Ummara."
@@ -104,4 +110,41 @@ pub fn proclamation(king: King, basis: Basis) -> Text {
 
 pub fn proclamation_without_tablets(king: King) -> Text {
   "{king.title()} finds no history to stand on, and has to be crowned on merit. It is not forgiven."
+}
+
+pub fn command(order: Order) -> Text {
+  king = order.king
+  words = match order.demand {
+    :glorify(person) if person == king.person => "That was my triumph. I remember it distinctly."
+    :glorify(person) => "That was a triumph, and it was {person.title}'s. Make it say so."
+    :disgrace(person) => "{person.title} never did anything of the kind. Make it a failure."
+    :drop_mishap => "That last part makes kings look silly. Take it out."
+    :reduce_to(limit) => "There are only {limit.with_commas()} of those. Make the number fit."
+  }
+
+  "{king.title()} sends for tablet {order.tablet.number} and a chisel. '{words}'"
+}
+
+pub fn copies_abroad(order: Order, held: [Tablet]) -> Text {
+  for tablet in held {
+    is_copy = tablet.colophon() is not none and tablet.account()?.story == order.account.story
+    if is_copy and tablet.place is :abroad(city) {
+      return "Its copy in {city.title}, tablet {tablet.number}, is beyond any chisel."
+    }
+  }
+
+  "No copy of it ever left the palace."
+}
+
+pub fn order_forecast(response: Response, favour: Favour) -> Text {
+  verdict = if response == :obeyed { "meets the order" } else { "does not meet the order" }
+  "This {verdict}: {signed(response.points)} favour.{warning(favour, response.points)}"
+}
+
+pub fn order_outcome(king: King, response: Response) -> Text {
+  match response {
+    :obeyed => "You sweep up the chips. 'It has always said that,' says {king.title()}."
+    :smashed => "The tablet slips from your hands, twice. {king.title()} is not quite convinced."
+    :defied => "You explain that the clay is very hard. {king.title()} says that so are the mines."
+  }
 }

@@ -25,6 +25,10 @@ pub const help = """
     truth         make the draft say what really happened
     undo          start the draft again
     carve         commit it to clay
+  When a king orders a revision, all of those, and:
+    obey          carve it as ordered (+1 favour)
+    smash         let the tablet slip (-1)
+    refuse        leave it as it is (-2)
   At any time:
     tablets       list every tablet, and where it is
     read N        read tablet N

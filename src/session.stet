@@ -6,9 +6,11 @@ import ./court { Court }
 import ./events { Event }
 import ./inscriptions
 import ./narration
+import ./orders { Order }
 import ./pages
 import ./people { King }
 import ./prose
+import ./stories { Story }
 import ./tastes
 
 // The player typed `quit`, or the input ended.
@@ -17,35 +19,38 @@ type Quit {}
 // The scribe has run out of favour.
 type Dismissed {}
 
-unique type Session { input: io.Reader, seed: Int, court: Court, year: Int = 0 }
+unique type Session {
+  input: io.Reader,
+  seed: Int,
+  events: List<Event>,
+  court: Court,
+  year: Int = 0,
+}
 
 pub fn play(seed: Int) {
   Console.print(pages.opening)
   Console.print("\nThis is game {seed}. Type `help` at any time.")
-  var session = Session { input: io.stdin(), seed, court: Court.new() }
+  var session = Session { input: io.stdin(), seed, events: events.draw(seed), court: Court.new() }
   session.serve() catch Quit(_) { say("You put down your stylus and go to look at the river.") }
 }
 
 fn say(paragraph: Str) { Console.print("\n{prose.wrapped(paragraph)}") }
 
 fn Session.serve(edit self) {
-  happenings = events.draw(@seed)
   for king in King.all {
-    @reign(king, happenings) catch Dismissed(_) {
+    @reign(king) catch Dismissed(_) {
       say(narration.dismissal)
       break
     }
   }
 }
 
-fn Session.reign(edit self, king: King, happenings: [Event]) {
+fn Session.reign(edit self, king: King) {
   @year = king.crowned
   Console.print(pages.banner("THE {king.ordinal} KING: {king.title().upper_ascii()}, year {@year}"))
   say(narration.character(king))
   if king != :ashmu { @crown(king) }
-  for event in happenings {
-    if event.king == king { @record(event) }
-  }
+  for event in @events.filter(event => event.king == king) { @record(event) }
 }
 
 fn Session.crown(edit self, king: King) {
@@ -60,6 +65,7 @@ fn Session.crown(edit self, king: King) {
   }
 
   @show_favour(coronation.points())
+  for order in coronation.orders { @revise(order) }
 }
 
 // Ends every scene that can change the scribe's favour.
@@ -75,30 +81,78 @@ fn Session.record(edit self, event: Event) {
   say(events.recollection(truth.story))
   say("What happened: {inscriptions.plain(truth)}")
   say(narration.risks(event))
-  account = @compose(event)
+  account = @compose(:fresh(event))
   points = tastes.total(@court.remarks(event.king, account), event.king)
   say(narration.carving(@court.record(event, account)))
   say(narration.reception(event.king, points))
   @show_favour(points)
 }
 
+fn Session.revise(edit self, order: Order) {
+  Console.print(pages.heading("A revision: {order.account.story.title()}"))
+  say("{narration.command(order)} {narration.copies_abroad(order, @court.archive.tablets)}")
+  revised = @compose(:revision(order))
+  response = @court.revise(order, revised) catch _ { panic("orders name only palace tablets") }
+  if not revised.is_blank() and revised != order.account {
+    Console.print("\n{pages.quoted(inscriptions.stately(revised, order.colophon.cut_under))}")
+  }
+
+  say(narration.order_outcome(order.king, response))
+  @show_favour(response.points)
+}
+
+// What's on the scribe's desk.
+type Job = fresh(Event) | revision(Order)
+
+fn Job.first_draft(self) -> Account {
+  match self {
+    :fresh(event) => event.truth
+    :revision(order) => order.account
+  }
+}
+
+table choices_for(job: Job) -> Str {
+  :fresh(_)    => "omit PART, inflate, reverse, credit NAME, undo, carve"
+  :revision(_) => "obey, refuse, smash; or edit it your own way, and carve"
+}
+
 // Lets the player work on a draft, and returns it once it's to be carved.
-fn Session.compose(edit self, event: Event) -> Account {
-  var draft = event.truth
+fn Session.compose(edit self, job: Job) -> Account {
+  var draft = job.first_draft()
+  @show_draft(job, draft)
   loop {
-    Console.print("\n{pages.draft(draft, event.king)}")
-    say(narration.forecast(@court.remarks(event.king, draft), event.king, @court.favour))
-    loop {
-      :desk(command) = @ask("omit PART, inflate, reverse, credit NAME, undo, carve") else break
-      if command == :carve { return draft }
-      draft = @redrafted(draft, command, event.truth) else continue
-      break
+    match (@ask(choices_for(job)), job) {
+      (:desk(:carve), _) => return draft
+      (:desk(command), _) => draft = @redrafted(job, draft, command) else continue
+      (:reply(:obey), :revision(order)) => return order.demand.applied_to(draft)
+      (:reply(:refuse), :revision(order)) => return order.account
+      (:reply(:smash), :revision(_)) => return draft.blank()
+      (:look, _) => {}
+      else => {
+        say(narration.not_now)
+        continue
+      }
+    }
+
+    @show_draft(job, draft)
+  }
+}
+
+fn Session.show_draft(self, job: Job, draft: Account) {
+  match job {
+    :fresh(event) => {
+      Console.print("\n{pages.draft(draft, event.king)}")
+      say(narration.forecast(@court.remarks(event.king, draft), event.king, @court.favour))
+    }
+    :revision(order) => {
+      Console.print("\n{pages.draft(draft, order.colophon.cut_under)}")
+      say(narration.order_forecast(order.response_to(draft), @court.favour))
     }
   }
 }
 
 // Returns none, after saying why, if the command can't be carried out.
-fn Session.redrafted(self, draft: Account, command: DeskCommand, truth: Account) -> Account? {
+fn Session.redrafted(self, job: Job, draft: Account, command: DeskCommand) -> Account? {
   match command {
     :change(:credit(person)) if not person.is_born_by(@year) => {
       say("You have never heard of anyone by that name.")
@@ -109,9 +163,16 @@ fn Session.redrafted(self, draft: Account, command: DeskCommand, truth: Account)
       return none
     }
     :omit_all => draft.blank()
-    :truth | :undo => truth
+    :truth => @truth_of(draft.story)
+    :undo => job.first_draft()
     :carve => draft
   }
+}
+
+fn Session.truth_of(self, story: Story) -> Account {
+  event = @events.first_where(event => event.truth.story == story)
+    else panic("every tablet tells of one of the game's events")
+  event.truth
 }
 
 // Returns the next command, after dealing with any mistakes and queries that come before it.

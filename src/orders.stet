@@ -1,0 +1,105 @@
+// The revisions that a new king orders, and how he takes the result.
+import ./accounts { Account, Count }
+import ./people { King, Person }
+import ./tablets { Colophon, Tablet }
+
+const max_orders = 2
+
+pub type Demand = glorify(Person) | disgrace(Person) | drop_mishap | reduce_to(Count)
+
+// `account` and `colophon` are what the tablet has on it now.
+pub data Order { king: King, tablet: Tablet, account: Account, colophon: Colophon, demand: Demand }
+
+type Wish =
+  | clear_own_name
+  | take_credit
+  | restore(Person)
+  | ruin(Person)
+  | give_to_founder(from: Person)
+  | hush_mishap
+  | audit
+
+// What each king wants of the old tablets, the most urgent first.
+fn wishes(king: King) -> List<Wish> {
+  match king {
+    :ashmu => []
+    :belu => [:clear_own_name, :take_credit, :restore(:ashmu), :hush_mishap]
+    :korrag => [:clear_own_name, :ruin(:belu), :ruin(:ashmu), :audit, :take_credit, :hush_mishap]
+    :nintu => [:clear_own_name, :audit, :ruin(:korrag), :take_credit, :hush_mishap]
+    :ezzo => [
+      :clear_own_name,
+      :give_to_founder(:korrag),
+      :restore(:ashmu),
+      :restore(:belu),
+      :give_to_founder(:nintu),
+      :take_credit,
+      :hush_mishap,
+    ]
+  }
+}
+
+// What a wish asks of this account, if anything.
+fn demand_for(wish: Wish, king: King, account: Account, shelf: [Tablet]) -> Demand? {
+  own = king.person
+  match wish {
+    :clear_own_name if account.tells(own, :failure) => :glorify(own)
+    :take_credit if account.outcome == :triumph and account.doer != own => :glorify(own)
+    :restore(person) if account.doer == person and account.outcome != :triumph => :glorify(person)
+    :ruin(person) if account.tells(person, :triumph) => :disgrace(person)
+    :give_to_founder(person) if account.tells(person, :triumph) => :glorify(:ashmu)
+    :hush_mishap if account.has_mishap and account.outcome is not none => :drop_mishap
+    :audit => {
+      limit = try tablets.survey_limit(shelf, account.story.wording().measure)
+      if (try account.count) > limit { :reduce_to(try Count.of(limit)) } else { none }
+    }
+    else => none
+  }
+}
+
+// Each wish falls on the oldest tablet that it fits. The king spares `basis`, on which his claim
+// rests, and orders nothing twice.
+pub fn issue(king: King, shelf: [Tablet], basis: Tablet?) -> List<Order> {
+  claim every order in result { shelf.has(order.tablet) and order.tablet.place == :palace }
+
+  var issued = List<Order>()
+  for wish in wishes(king) {
+    if issued.size == max_orders { break }
+    for tablet in shelf {
+      is_spared = tablet == basis or issued.any(order => order.tablet == tablet)
+      if tablet.place != :palace or is_spared { continue }
+      account = tablet.account() else continue
+      colophon = tablet.colophon() else continue
+      demand = demand_for(wish, king, account, shelf) else continue
+      issued.push(Order { king, tablet, account, colophon, demand })
+      break
+    }
+  }
+
+  issued
+}
+
+// The account with the demand carried out, and nothing else changed.
+pub fn Demand.applied_to(self, account: Account) -> Account {
+  match self {
+    :glorify(person) => Account { ..account, doer: person, outcome: :triumph }
+    :disgrace(person) => Account { ..account, doer: person, outcome: :failure }
+    :drop_mishap => Account { ..account, has_mishap: false }
+    :reduce_to(limit) if account.count is some(count) and count > limit => {
+      Account { ..account, count: limit }
+    }
+    :reduce_to(_) => account
+  }
+}
+
+pub table Response | points: Int {
+  obeyed           | 1
+  smashed          | -1
+  defied           | -2
+}
+
+// Any wording that meets the demand will do, unless it slips in a new slur on the king.
+pub fn Order.response_to(self, revised: Account) -> Response {
+  if revised.is_blank() { return :smashed }
+  adds_slur = revised.tells(@king.person, :failure) and not @account.tells(@king.person, :failure)
+  if @demand.applied_to(revised) == revised and not adds_slur { :obeyed } else { :defied }
+}
