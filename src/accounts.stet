@@ -39,6 +39,18 @@ pub fn Account.tells(self, person: Person, outcome: Outcome) -> Bool {
   @doer == person and @outcome == outcome
 }
 
+// The first part on which two accounts of one story disagree. Silence contradicts nothing.
+pub fn Account.conflict_with(self, other: Account) -> Part? {
+  if @story != other.story { return none }
+  for part in Part.all {
+    if @says(part) is some(ours) and other.says(part) is some(theirs) and ours != theirs {
+      return part
+    }
+  }
+
+  none
+}
+
 pub type Edit = omit(Part) | inflate(Factor) | reverse | credit(Person)
 
 pub table EditError | message: Str {

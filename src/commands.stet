@@ -1,5 +1,6 @@
 // Reads what the player types.
 import ./accounts { Edit, Factor, Part }
+import ./hearings { Answer }
 import ./people { Person }
 
 // What can be done to the draft on the desk.
@@ -11,7 +12,7 @@ pub type Reply = obey | refuse | smash
 // What can be asked at any prompt.
 pub type Query = tablets | read(Int) | people | help
 
-pub type Command = desk(DeskCommand) | reply(Reply) | query(Query) | look | quit
+pub type Command = desk(DeskCommand) | reply(Reply) | answer(Answer) | query(Query) | look | quit
 
 pub table ParseError | message: Str {
   unknown            | "That is not a thing that scribes do. Try `help`."
@@ -41,6 +42,9 @@ pub fn parse(line: Str) -> Command {
     ["obey"] => :reply(:obey)
     ["refuse"] => :reply(:refuse)
     ["smash"] => :reply(:smash)
+    ["deny"] => :answer(:deny)
+    ["plead"] => :answer(:plead)
+    ["confess"] => :answer(:confess)
     ["tablets"] => :query(:tablets)
     ["read", word] | ["read", "tablet", word] => {
       :query(:read(word.to_int() else fail ParseError.bad_tablet))

@@ -2,8 +2,10 @@
 import ./accounts { Account }
 import ./archive { Archive, is_at_court, keeps_what_left }
 import ./events { Event }
+import ./stories { Story }
 import ./succession { Basis }
-import ./tablets { City, Colophon, Tablet }
+import ./tablets { City, Colophon, Report, Tablet }
+import ./hearings { Answer, Hearing, Ruling }
 import ./orders { Order, Response }
 import ./people { King }
 import ./tastes { Remark }
@@ -14,7 +16,11 @@ const first_favour = 6
 // A king's gratitude has a ceiling, and a scribe who has no favour left is dismissed.
 pub type Favour = Int where 0 <= it <= max_favour
 
-pub type Court { pub readonly archive: Archive, pub readonly favour: Favour = first_favour }
+pub type Court {
+  pub readonly archive: Archive,
+  pub readonly favour: Favour = first_favour,
+  answered_for: List<Story> = [],
+}
   claim every method { keeps_what_left(old @archive.tablets, @archive.tablets) }
 
 pub fn Court.new() -> Court {
@@ -55,28 +61,46 @@ fn Court.file_testimony(edit self, event: Event) {
 }
 
 // What a new king makes of the older tablets.
-pub data Coronation { basis: Basis?, orders: List<Order> }
+pub data Coronation { basis: Basis?, hearing: Hearing?, orders: List<Order> }
 
 pub fn Coronation.points(self) -> Int { (@basis?.pretext else :loophole).points }
 
-// This is all that a new king decides, and it's given nothing but the tablets that he can read.
-fn plan_coronation(king: King, shelf: [Tablet]) -> Coronation {
+// This is all that a new king decides. It knows the past only by the tablets that he can read.
+fn plan_coronation(king: King, shelf: [Tablet], closed: [Story]) -> Coronation {
   basis = succession.find_basis(king, shelf)
-  Coronation { basis, orders: orders.issue(king, shelf, basis?.tablet) }
+  hearing = hearings.convene(king, shelf, closed)
+  Coronation { basis, hearing, orders: orders.issue(king, shelf, basis?.tablet) }
 }
 
 pub fn Court.crown(edit self, king: King, envoys: [City]) -> Coronation {
-  claim result == plan_coronation(king, (old @archive).at_court(envoys))
+  claim result == plan_coronation(king, (old @archive).at_court(envoys), old @answered_for)
   claim if result.basis is some(basis) { can_read(@archive, envoys, basis.tablet) }
+  claim if result.hearing is some(hearing) {
+    can_read(@archive, envoys, hearing.tablet)
+      and if hearing.discrepancy is some(other) { can_read(@archive, envoys, other.tablet) }
+  }
+
   claim every order in result.orders { can_read(@archive, [], order.tablet) }
 
-  coronation = plan_coronation(king, @archive.at_court(envoys))
+  coronation = plan_coronation(king, @archive.at_court(envoys), @answered_for)
   @gain_favour(coronation.points())
   coronation
 }
 
 spec fn can_read(held: Archive, envoys: [City], tablet: Tablet) -> Bool {
   held.tablets.has(tablet) and is_at_court(tablet, envoys)
+}
+
+// A confession swears to the truth, and is sealed up in the temple, where no king reads it.
+pub fn Court.answer(edit self, hearing: Hearing, answer: Answer, truth: Account) -> Ruling {
+  if answer == :confess {
+    _ = @archive.add(:temple, :report(Report { account: truth, source: :confession }))
+  }
+
+  @answered_for.push(hearing.account.story)
+  ruling = hearing.ruling_on(answer)
+  @gain_favour(ruling.points)
+  ruling
 }
 
 // Answers an order with a new account for its tablet. A blank one smashes the tablet, and an

@@ -68,3 +68,14 @@ test "not even a forged order reaches a copy" {
     each(parade().truth, parade().truth.blank()),
   ) fails archive.BeyondReach {}
 }
+
+test "a confession closes the matter, and is out of a later king's reach" {
+  var court = Court.new()
+  _ = court.record(parade(), parade().truth.edited(:reverse))
+  hearing = court.crown(:belu, [:qarn]).hearing else panic("the annal differs")
+  expect court.answer(hearing, :confess, parade().truth) == :confessed
+  confession = court.archive.tablets[4]
+  expect confession.account() == parade().truth
+  expect not court.archive.at_court(City.all).has(confession)
+  expect court.crown(:korrag, [:qarn]).hearing is none
+}

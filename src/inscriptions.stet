@@ -1,5 +1,5 @@
 // Composes the words of an account.
-import ./accounts { Account, Outcome }
+import ./accounts { Account, Outcome, Statement }
 import ./people { King, Person }
 import ./prose
 
@@ -31,6 +31,16 @@ pub fn stately(account: Account, king: King) -> Text {
   }
 
   "{text} Thus says King {king.title()}. Whoever alters these words, {curse(king)}."
+}
+
+// One statement, to follow the name of a tablet.
+pub fn asserts(statement: Statement) -> Text {
+  match statement {
+    :doer(person) => "names {person.title}"
+    :outcome(outcome) => "calls it a {outcome.name}"
+    :count(count) => "counts {count.with_commas()}"
+    :mishap => "tells of the mishap"
+  }
 }
 
 fn styled_name(person: Person, outcome: Outcome?) -> Text {

@@ -69,12 +69,23 @@ const two_boasts = "reverse; omit mishap; carve; credit ashmu; omit mishap; carv
 
 test "an order can be obeyed, refused, dodged or met in the scribe's own way" with scenarios {
   with_game(() => {
-    obeyed = play("{two_boasts}; obey; read 2; read 3")
+    obeyed = play("{two_boasts}; deny; obey; read 2; read 3")
     expect obeyed.contains("a recut inscription: In the year 103 of the City, Belu the Also")
     expect obeyed.contains("a copy: In the year 103 of the City, Ashmu the Immense")
-    expect play("{two_boasts}; refuse").contains("so are the mines. Favour -2")
-    expect play("{two_boasts}; smash; read 2").contains("Nobody will read it again.")
-    expect play("{two_boasts}; truth; reverse; credit belu").contains("This meets the order")
+    expect play("{two_boasts}; deny; refuse").contains("so are the mines. Favour -2")
+    expect play("{two_boasts}; deny; smash; read 2").contains("Nobody will read it again.")
+    expect play("{two_boasts}; deny; truth; reverse; credit belu").contains("This meets the order")
     expect play("obey").contains("This is not the moment")
+  })
+}
+
+test "the heir asks about a tablet that an envoy contradicts" with scenarios {
+  with_game(() => {
+    asked = "Ours names Ashmu, but tablet 7 (a foreign annal in Ilvany) names Pim."
+    expect play("{two_boasts}; carve").contains(asked)
+    expect play("{two_boasts}; carve").contains("This is not the moment")
+    expect play("{two_boasts}; deny").contains("shown the moat. Favour +1")
+    expect play("{two_boasts}; plead").contains("flesh and blood.' Favour -3")
+    expect play("{two_boasts}; confess; read 8").contains("the year 108. Pim went into the thicket")
   })
 }

@@ -1,6 +1,7 @@
 // The words for what happens at court. Each function returns one paragraph.
 import ./court { Favour, max_favour }
 import ./events { Event }
+import ./hearings { Hearing, Ruling }
 import ./orders { Order, Response }
 import ./pages
 import ./people { King }
@@ -110,6 +111,49 @@ pub fn proclamation(king: King, basis: Basis) -> Text {
 
 pub fn proclamation_without_tablets(king: King) -> Text {
   "{king.title()} finds no history to stand on, and has to be crowned on merit. It is not forgiven."
+}
+
+pub fn question(hearing: Hearing) -> Text {
+  king = hearing.king.title()
+  match hearing.offence {
+    :slur => "'Read me that name again, scribe,' says {king}. 'Slowly.'"
+    :miscount => "{king} lays the Great Survey beside it. 'Where did you keep them all, scribe?'"
+    :differs_from_copy | :differs_from_annal => {
+      other = hearing.discrepancy else panic("these offences come from a discrepancy")
+      (some(ours), some(theirs)) = (
+        hearing.account.says(other.part),
+        other.account.says(other.part),
+      ) else panic("both tablets speak of the part on which they differ")
+      [
+        "An envoy coughs. Ours {inscriptions.asserts(ours)}, but {citation(other.tablet)}",
+        "{inscriptions.asserts(theirs)}. 'Well, scribe?' says {king}.",
+      ].join(" ")
+    }
+  }
+}
+
+pub fn answers(hearing: Hearing) -> Text {
+  [
+    "  deny      stand by it. Only a foreign annal can be faced down, and only",
+    "            by a tablet with no recutting and no impossible number",
+    "  plead     say that {hearing.last_patron().title()} made you do it. Recutting bears you out, but",
+    "            never say it of a king's own father or grandfather",
+    "  confess   swear to the truth, on a tablet for the temple (-2 favour)",
+  ].join("\n")
+}
+
+pub fn ruling_text(hearing: Hearing, ruling: Ruling) -> Text {
+  king = hearing.king.title()
+  patron = hearing.last_patron().title()
+  match ruling {
+    :vindicated =>
+      "You ask who is likelier to lie, a king or a foreigner. The envoy is shown the moat."
+    :excused => "{king} runs a thumb over the chisel marks. 'That is {patron} all over.'"
+    :doubted => "'I see no sign of a struggle,' says {king}, but lets it pass."
+    :confessed => "You tell it as it was. The priests seal it up in the temple, with tongs."
+    :insulted => "'You are calling {patron} a liar,' says {king}. 'My own flesh and blood.'"
+    :caught => "{king} looks at the tablet, and at you, and at the tablet. Someone fetches a guard."
+  }
 }
 
 pub fn command(order: Order) -> Text {

@@ -29,6 +29,7 @@ pub const help = """
     obey          carve it as ordered (+1 favour)
     smash         let the tablet slip (-1)
     refuse        leave it as it is (-2)
+  When a king questions you: deny, plead or confess, as explained at the time.
   At any time:
     tablets       list every tablet, and where it is
     read N        read tablet N

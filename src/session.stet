@@ -4,6 +4,7 @@ import ./accounts { Account }
 import ./commands { Command, DeskCommand, Query }
 import ./court { Court }
 import ./events { Event }
+import ./hearings { Answer, Hearing }
 import ./inscriptions
 import ./narration
 import ./orders { Order }
@@ -65,7 +66,34 @@ fn Session.crown(edit self, king: King) {
   }
 
   @show_favour(coronation.points())
+  if coronation.hearing is some(hearing) { @stand_trial(hearing) }
   for order in coronation.orders { @revise(order) }
+}
+
+fn Session.stand_trial(edit self, hearing: Hearing) {
+  story = hearing.account.story
+  Console.print(pages.heading("A question: {story.title()}"))
+  answer = @choose_answer(hearing)
+  ruling = @court.answer(hearing, answer, @truth_of(story))
+  say(narration.ruling_text(hearing, ruling))
+  @show_favour(ruling.points)
+}
+
+fn Session.choose_answer(edit self, hearing: Hearing) -> Answer {
+  show_question(hearing)
+  loop {
+    match @ask("deny, plead, confess") {
+      :answer(answer) => return answer
+      :look => show_question(hearing)
+      else => say(narration.not_now)
+    }
+  }
+}
+
+fn show_question(hearing: Hearing) {
+  Console.print("\n{pages.tablet_page(hearing.tablet)}")
+  say(narration.question(hearing))
+  Console.print("\n{narration.answers(hearing)}")
 }
 
 // Ends every scene that can change the scribe's favour.

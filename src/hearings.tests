@@ -1,0 +1,41 @@
+import ./samples { hunt, inscribed, parade, reporting, retreat, survey }
+
+const annal = reporting(4, :abroad(:qarn), :annal, retreat)
+const absurd = Account { ..parade, count: 60_001 }
+const sent = inscribed(3, parade, :abroad(:tesh))
+
+const recut = reporting(
+  2,
+  :palace,
+  :inscription(Colophon { cut_under: :ashmu, recut_under: :belu }),
+  Account { ..parade, doer: :belu },
+)
+
+fn offence(king: King, shelf: [Tablet]) -> Offence? { convene(king, shelf, [])?.offence }
+
+test offence {
+  :belu, [inscribed(2, parade), sent]                         => none
+  :belu, [inscribed(2, parade), sent, annal]                  => :differs_from_annal
+  :belu, [inscribed(2, Account { ..parade, doer: none, outcome: none, count: none }), annal] => none
+  :belu, [inscribed(2, hunt), annal]                          => none
+  :belu, [sent, annal]                                        => none
+  :belu, [survey, inscribed(2, absurd)]                       => none
+  :nintu, [survey, inscribed(2, absurd)]                      => :miscount
+  :nintu, [inscribed(2, Account { ..retreat, doer: :nintu })] => :slur
+  :korrag, [recut, sent, annal]                               => :differs_from_copy
+}
+
+expect convene(:korrag, [recut, sent], [:ford]) is none
+
+fn rulings(king: King, shelf: [Tablet]) -> List<Ruling> {
+  hearing = convene(king, shelf, []) else return []
+  Answer.all.map(answer => hearing.ruling_on(answer))
+}
+
+test rulings {
+  :belu, [inscribed(2, parade), annal]         => [:vindicated, :insulted, :confessed]
+  :belu, [survey, inscribed(2, absurd), annal] => [:caught, :insulted, :confessed]
+  :korrag, [inscribed(2, parade), annal]       => [:vindicated, :doubted, :confessed]
+  :korrag, [recut, annal]                      => [:caught, :excused, :confessed]
+  :ezzo, [recut, sent]                         => [:caught, :insulted, :confessed]
+}
