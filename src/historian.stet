@@ -1,0 +1,139 @@
+// How the historian weighs the tablets on her shelf. She is given nothing else.
+import ./accounts { Account, Part, Statement }
+import ./tablets { Report, Tablet }
+
+// Nobody younger than this leads an army or digs a canal.
+const age_of_deeds = 12
+
+// How far she trusts a tablet, from the least to the most.
+pub type Trust = discredited | recut | official | foreign | candid | private
+
+// Why a statement can't stand.
+pub type Ground =
+  | contradicted(by: Statement, trust: Trust)
+  | unborn(born: Int)
+  | child(age: Int)
+  | dead(died: Int)
+  | too_many(limit: Int)
+
+// `source` is the tablet that she cites.
+pub data Objection { source: Tablet, ground: Ground }
+
+// A tablet that tells of the event in question.
+pub data Witness { tablet: Tablet, account: Account, trust: Trust }
+
+pub data Rejection { witness: Witness, part: Part, objection: Objection }
+
+// What she makes of one event. A part that's left out of `believed` is one that she doesn't know.
+pub data Finding { believed: Account, witnesses: List<Witness>, rejections: List<Rejection> }
+
+// One finding for each event that's mentioned on the shelf, in order of date.
+pub fn study(shelf: [Tablet]) -> List<Finding> {
+  topics(shelf).map(topic => investigate(shelf, topic))
+}
+
+// A topic is a blank account, which has only a story and a year.
+fn topics(shelf: [Tablet]) -> List<Account> {
+  var found = List<Account>()
+  for tablet in shelf {
+    account = tablet.account() else continue
+    if not found.has(account.blank()) { found.push(account.blank()) }
+  }
+
+  found.sorted_by(topic => topic.year)
+}
+
+fn investigate(shelf: [Tablet], topic: Account) -> Finding {
+  witnesses = witnesses_to(shelf, topic)
+  believed = Account {
+    ..topic,
+    doer: best_witness(shelf, witnesses, :name)?.account.doer,
+    outcome: best_witness(shelf, witnesses, :outcome)?.account.outcome,
+    count: best_witness(shelf, witnesses, :number)?.account.count,
+    has_mishap: best_witness(shelf, witnesses, :mishap) is not none,
+  }
+
+  rejections = Part.all.flat_map(part => rejections_of(shelf, witnesses, part))
+  Finding { believed, witnesses, rejections }
+}
+
+fn witnesses_to(shelf: [Tablet], topic: Account) -> List<Witness> {
+  var witnesses = List<Witness>()
+  for tablet in shelf {
+    report = tablet.report() else continue
+    if report.account.blank() != topic { continue }
+    witnesses.push(Witness { tablet, account: report.account, trust: trust_in(shelf, report) })
+  }
+
+  witnesses
+}
+
+fn trust_in(shelf: [Tablet], report: Report) -> Trust {
+  if Part.all.any(part => impossibility(shelf, report.account, part) is not none) {
+    return :discredited
+  }
+
+  match report.source {
+    :inscription(colophon) if colophon.recut_under is not none => :recut
+    :inscription(_) => if report.account.has_mishap { :candid } else { :official }
+    :annal => :foreign
+    :receipt | :confession => :private
+  }
+}
+
+// The most trusted witness that says something possible about this part. The first wins a tie.
+fn best_witness(shelf: [Tablet], witnesses: [Witness], part: Part) -> Witness? {
+  var best: Witness? = none
+  for witness in witnesses {
+    if witness.account.says(part) is none { continue }
+    if impossibility(shelf, witness.account, part) is not none { continue }
+    if not (best is some(other) and Int(other.trust) >= Int(witness.trust)) { best = witness }
+  }
+
+  best
+}
+
+fn rejections_of(shelf: [Tablet], witnesses: [Witness], part: Part) -> List<Rejection> {
+  best = best_witness(shelf, witnesses, part)
+  var rejections = List<Rejection>()
+  for witness in witnesses {
+    objection = impossibility(shelf, witness.account, part)
+      else contradiction(best, witness.account, part)
+      else continue
+    rejections.push(Rejection { witness, part, objection })
+  }
+
+  rejections
+}
+
+fn contradiction(best: Witness?, account: Account, part: Part) -> Objection? {
+  witness = try best
+  theirs = try witness.account.says(part)
+  if (try account.says(part)) == theirs { return none }
+  Objection { source: witness.tablet, ground: :contradicted(theirs, witness.trust) }
+}
+
+fn impossibility(shelf: [Tablet], account: Account, part: Part) -> Objection? {
+  for source in shelf {
+    if rules_out(source, account, part) is some(ground) { return Objection { source, ground } }
+  }
+
+  none
+}
+
+// An epitaph can rule out a name, and the survey can rule out a number.
+fn rules_out(source: Tablet, account: Account, part: Part) -> Ground? {
+  match source.writing {
+    :epitaph(person, life) if part == :name and account.doer == person => {
+      age = account.year - life.born
+      if age < 0 { return :unborn(life.born) }
+      if age < age_of_deeds { return :child(age) }
+      if account.year > life.died { :dead(life.died) } else { none }
+    }
+    :survey(survey) if part == :number => {
+      limit = survey.limit(account.story.wording().measure)
+      if (try account.count) > limit { :too_many(limit) } else { none }
+    }
+    else => none
+  }
+}
