@@ -6,8 +6,10 @@ import ./stories { Story }
 import ./succession { Basis }
 import ./tablets { City, Colophon, Report, Tablet }
 import ./hearings { Answer, Hearing, Ruling }
+import ./historian { Finding }
 import ./orders { Order, Response }
-import ./people { King }
+import ./people { King, Person, life_of }
+import ./ruin { Ruin }
 import ./tastes { Remark }
 
 pub const max_favour = 10
@@ -19,6 +21,7 @@ pub type Favour = Int where 0 <= it <= max_favour
 pub type Court {
   pub readonly archive: Archive,
   pub readonly favour: Favour = first_favour,
+  recorded: List<Story> = [],
   answered_for: List<Story> = [],
 }
   claim every method { keeps_what_left(old @archive.tablets, @archive.tablets) }
@@ -57,6 +60,7 @@ pub fn Court.record(edit self, event: Event, account: Account) -> List<Tablet> {
 }
 
 fn Court.file_testimony(edit self, event: Event) {
+  @recorded.push(event.truth.story)
   if event.testimony() is some((place, report)) { _ = @archive.add(place, :report(report)) }
 }
 
@@ -117,4 +121,22 @@ pub fn Court.revise(edit self, order: Order, revised: Account) -> Response {
   response = order.response_to(revised)
   @gain_favour(response.points)
   response
+}
+
+// Lets the age run out. Witnesses write down any events that the scribe didn't stay for, and
+// everyone is buried.
+pub fn Court.end_age(edit self, all_events: [Event]) {
+  for event in all_events {
+    if not @recorded.has(event.truth.story) { @file_testimony(event) }
+  }
+
+  for person in Person.all {
+    if life_of(person) is some(life) { _ = @archive.add(:tomb, :epitaph(person, life)) }
+  }
+}
+
+pub fn Court.history(self, losses: Ruin) -> List<Finding> {
+  claim result == historian.study(losses.survivors(@archive.tablets))
+
+  historian.study(losses.survivors(@archive.tablets))
 }

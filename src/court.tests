@@ -79,3 +79,16 @@ test "a confession closes the matter, and is out of a later king's reach" {
   expect not court.archive.at_court(City.all).has(confession)
   expect court.crown(:korrag, [:qarn]).hearing is none
 }
+
+// The numbers of the tablets from which the historian learns of the first event.
+fn sources(court: Court, losses: Ruin) -> List<Int> {
+  court.history(losses)[0].witnesses.map(witness => witness.tablet.number)
+}
+
+test "the historian has nothing that was smashed, lost, or in the lost city" {
+  var (court, order) = court_with_order()
+  _ = court.revise(order, order.account.blank())
+  expect sources(court, Ruin { lost_city: :ilvany, lost_tablets: [] }) == [3, 4]
+  expect sources(court, Ruin { lost_city: :tesh, lost_tablets: [] }) == [4]
+  expect sources(court, Ruin { lost_city: :ilvany, lost_tablets: [4] }) == [3]
+}

@@ -54,6 +54,7 @@ test "a scribe who tells only the truth is warned, and then dismissed" with scen
     expect printed.contains("Favour -5: [#.........] 1 of 10")
     expect printed.contains("That would be the end of you.")
     expect printed.contains("Counter of Goats") and not printed.contains("THE SECOND KING")
+    expect printed.contains("by Dr. Ione Parrish")
   })
 }
 

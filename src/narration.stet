@@ -6,6 +6,7 @@ import ./orders { Order, Response }
 import ./pages
 import ./people { King }
 import ./inscriptions
+import ./prose
 import ./succession { Basis }
 import ./tablets { City, Tablet }
 import ./tastes { Remark }
@@ -82,17 +83,12 @@ pub const dismissal =
   "You are promoted to Counter of Goats in the far hills. Nothing more is carved in Ummara."
 
 pub fn arrival(envoys: [City]) -> Text {
-  cities = envoys.map(city => city.title).join(" and ")
+  cities = prose.listed(envoys.map(city => "{city.title}"))
   "Envoys from {cities} come to the coronation, with every tablet they own, and keep hold of them."
 }
 
-// As in "tablet 3 (a copy in Tesh)".
-pub fn citation(tablet: Tablet) -> Text {
-  "tablet {tablet.number} ({pages.kind(tablet)} {pages.place_name(tablet.place)})"
-}
-
 pub fn reading(king: King, basis: Basis) -> Text {
-  "{king.title()} has {citation(basis.tablet)} read out: \"{inscriptions.plain(basis.account)}\""
+  "{king.title()} has {pages.citation(basis.tablet)} read out: \"{inscriptions.plain(basis.account)}\""
 }
 
 pub fn proclamation(king: King, basis: Basis) -> Text {
@@ -125,7 +121,7 @@ pub fn question(hearing: Hearing) -> Text {
         other.account.says(other.part),
       ) else panic("both tablets speak of the part on which they differ")
       [
-        "An envoy coughs. Ours {inscriptions.asserts(ours)}, but {citation(other.tablet)}",
+        "An envoy coughs. Ours {inscriptions.asserts(ours)}, but {pages.citation(other.tablet)}",
         "{inscriptions.asserts(theirs)}. 'Well, scribe?' says {king}.",
       ].join(" ")
     }
@@ -191,4 +187,15 @@ pub fn order_outcome(king: King, response: Response) -> Text {
     :smashed => "The tablet slips from your hands, twice. {king.title()} is not quite convinced."
     :defied => "You explain that the clay is very hard. {king.title()} says that so are the mines."
   }
+}
+
+pub const retirement =
+  "You have outlasted four kings and satisfied a fifth. You retire with both hands."
+
+pub fn excavation(lost_city: City, found: Int, made: Int) -> Text {
+  [
+    "Three thousand years go by. The palace burns, some tombs are robbed, and {lost_city.title} is",
+    "mislaid under a reservoir. Then a woman comes with a small brush. Of {made} tablets, she",
+    "finds {found}.",
+  ].join(" ")
 }

@@ -110,6 +110,11 @@ pub fn kind(tablet: Tablet) -> Text {
   }
 }
 
+// As in "tablet 3 (a copy in Tesh)".
+pub fn citation(tablet: Tablet) -> Text {
+  "tablet {tablet.number} ({kind(tablet)} {place_name(tablet.place)})"
+}
+
 fn label(tablet: Tablet) -> Text {
   account = tablet.account() else return kind(tablet)
   "{kind(tablet)}: {account.story.title()}"

@@ -51,6 +51,12 @@ test in_words {
 // The text has to start with an ASCII character, as all of the game's does.
 pub fn capitalized(text: Str) -> Text { text[..1].upper_ascii() + text[1..] }
 
+// As in "a, b and c".
+pub fn listed(items: [Text]) -> Text {
+  if items.size < 2 { return items.join("") }
+  "{items[..items.size - 1].join(", ")} and {items[items.size - 1]}"
+}
+
 // Wraps a paragraph to the page. `first` starts its first line, and `rest` starts the others.
 pub fn wrapped(text: Str, first: Str = "", rest: Str = "") -> Text {
   rows = wrapping.at_spaces(text, F64(page_width - first.size), word => F64(word.size))

@@ -6,11 +6,13 @@ import ./court { Court }
 import ./events { Event }
 import ./hearings { Answer, Hearing }
 import ./inscriptions
+import ./monograph
 import ./narration
 import ./orders { Order }
 import ./pages
 import ./people { King }
 import ./prose
+import ./ruin
 import ./stories { Story }
 import ./tastes
 
@@ -32,18 +34,23 @@ pub fn play(seed: Int) {
   Console.print(pages.opening)
   Console.print("\nThis is game {seed}. Type `help` at any time.")
   var session = Session { input: io.stdin(), seed, events: events.draw(seed), court: Court.new() }
-  session.serve() catch Quit(_) { say("You put down your stylus and go to look at the river.") }
+  session.run() catch Quit(_) { say("You put down your stylus and go to look at the river.") }
 }
 
 fn say(paragraph: Str) { Console.print("\n{prose.wrapped(paragraph)}") }
 
+fn Session.run(edit self) {
+  @serve() catch Dismissed(_) { say(narration.dismissal) }
+  @court.end_age(@events)
+  held = @court.archive.tablets
+  losses = ruin.draw(@seed, held)
+  say(narration.excavation(losses.lost_city, losses.survivors(held).size, held.size))
+  Console.print(monograph.write(@court.history(losses)))
+}
+
 fn Session.serve(edit self) {
-  for king in King.all {
-    @reign(king) catch Dismissed(_) {
-      say(narration.dismissal)
-      break
-    }
-  }
+  for king in King.all { @reign(king) }
+  say(narration.retirement)
 }
 
 fn Session.reign(edit self, king: King) {

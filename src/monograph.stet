@@ -1,0 +1,143 @@
+// The historian's book, written from her findings alone.
+import ./accounts { Account, Outcome, Statement }
+import ./historian { Finding, Rejection, Trust }
+import ./inscriptions
+import ./pages
+import ./people { Person }
+import ./prose
+
+pub fn write(findings: [Finding]) -> Text {
+  var sections: List<Text> = [pages.banner("THE KINGS OF UMMARA, by Dr. Ione Parrish")]
+  for finding in findings { sections.push(chapter(finding)) }
+  sections.push(pages.heading("Conclusion"))
+  sections.push("\n{prose.wrapped(conclusion(findings))}")
+  sections.join("\n")
+}
+
+fn chapter(finding: Finding) -> Text {
+  believed = finding.believed
+  sources = tablet_list(finding.witnesses.map(witness => witness.tablet.number))
+  belief = "From {sources}, I believe this. {inscriptions.plain(believed)}{remark(finding)}"
+  var lines: List<Text> = [
+    pages.heading("Year {believed.year}: {believed.story.title()}"),
+    "",
+    prose.wrapped(belief),
+  ]
+
+  for _, alike in finding.rejections.group_by(rejection => rejected_statement(rejection)) {
+    lines.push(prose.wrapped(refutation(alike), "  * ", "    "))
+  }
+
+  lines.join("\n")
+}
+
+fn tablet_list(numbers: [Int]) -> Text {
+  noun = if numbers.size == 1 { "tablet" } else { "tablets" }
+  "{noun} {prose.listed(numbers.map(number => "{number}"))}"
+}
+
+fn remark(finding: Finding) -> Str {
+  believed = finding.believed
+  if believed.doer is none { return " Who it was, I cannot say." }
+  if believed.outcome is none { return " How it ended, nobody says, which is suggestive." }
+  if believed.doer == :oum { return " I have looked hard for evidence against the god." }
+  if not finding.rejections.is_empty() { return "" }
+  if finding.witnesses.size == 1 { " Why would anyone make it up?" } else { " The sources agree." }
+}
+
+fn rejected_statement(rejection: Rejection) -> Statement {
+  rejection.witness.account.says(rejection.part) else panic("she rejects only what a tablet says")
+}
+
+// `alike` has the rejections of one statement, which share an objection.
+fn refutation(alike: [Rejection]) -> Text {
+  strongest =
+    alike.max_by(rejection => Int(rejection.witness.trust)) else panic("a group isn't empty")
+  account = strongest.witness.account
+  cited = pages.citation(strongest.objection.source)
+  evidence = match strongest.objection.ground {
+    :contradicted(statement, trust) => {
+      "{cited} {inscriptions.asserts(statement)}, and {preference(strongest.witness.trust, trust)}"
+    }
+    :unborn(born) => "{cited} puts the birth in {born}, and this was {account.year}"
+    :child(age) => "by {cited}, that is a child of {age}, however gifted"
+    :dead(died) => "{cited} puts the death in {died}, and few do their best work afterward"
+    :too_many(limit) => {
+      "{cited} finds only {limit.with_commas()} {account.story.wording().measure.scope}"
+    }
+  }
+
+  rejected = tablet_list(alike.map(rejection => rejection.witness.tablet.number))
+  "I reject {claimed(rejected_statement(strongest))} on {rejected}: {evidence}."
+}
+
+fn claimed(statement: Statement) -> Text {
+  match statement {
+    :doer(person) => "the name of {person.title}"
+    :outcome(outcome) => "the {outcome.name}"
+    :count(count) => "the figure of {count.with_commas()}"
+    :mishap => "the mishap"
+  }
+}
+
+// Why she prefers one tablet to another.
+table preference(rejected: Trust, preferred: Trust) -> Str {
+  :discredited | :discredited => "of two fantasies I take the earlier"
+  :discredited | _            => "I do not take the word of a text that asserts the impossible"
+  :recut       | _            => "I know a chisel mark when I see one"
+  _            | :private     => "that was not written to impress anyone"
+  _            | :candid      => "a scribe who admits the mishap has earned my trust"
+  _            | :foreign     => "foreigners had no king of Ummara to please"
+  _            | _            => "it is the earlier"
+}
+
+fn conclusion(findings: [Finding]) -> Text {
+  if findings.is_empty() {
+    return "Nothing ever happened in Ummara. It must have been lovely."
+  }
+
+  believed = findings.map(finding => finding.believed)
+  hero = match best_known_for(believed, :triumph) {
+    some(person) => "The great figure of the age was {person.title} {person.praise}."
+    none => "I cannot show that anyone in Ummara ever succeeded at anything."
+  }
+
+  fool = match best_known_for(believed, :failure) {
+    some(person) => "Its chief misfortune was {person.title}, {person.scorn}."
+    none => "I cannot pin a single failure on anyone."
+  }
+
+  "{hero} {fool} {on_scribe(findings)}"
+}
+
+fn best_known_for(believed: [Account], outcome: Outcome) -> Person? {
+  Person.all
+    .filter(person => believed.any(account => account.tells(person, outcome)))
+    .max_by(person => believed.count(account => account.tells(person, outcome)))
+}
+
+fn on_scribe(findings: [Finding]) -> Text {
+  inscribed = findings.count(finding => {
+    finding.witnesses.any(witness => witness.tablet.colophon() is not none)
+  })
+
+  caught = findings.count(finding => {
+    finding.rejections.any(rejection => rejection.witness.tablet.colophon() is not none)
+  })
+
+  if inscribed == 0 {
+    return "Of the court's scribe, if it had one, I have not found a line."
+  }
+
+  if caught == 0 {
+    return "I have never caught the court's scribe in a lie. A rare, honest soul."
+  }
+
+  opinion = if 2 * caught > inscribed {
+    "I would not buy a goat from this person."
+  } else {
+    "For a royal servant, that is almost candor."
+  }
+
+  "I catch the court's scribe out on {caught.with_noun("event", "events")} of {inscribed}. {opinion}"
+}
