@@ -90,3 +90,12 @@ test "the heir asks about a tablet that an envoy contradicts" with scenarios {
     expect play("{two_boasts}; confess; read 8").contains("the year 108. Pim went into the thicket")
   })
 }
+
+test "her sources can be read, and the truth ends the game" with scenarios {
+  with_game(() => {
+    printed = play("carve; carve; carve; read 3; truth; help")
+    expect printed.contains("can only read") and printed.contains("Tablet 3, in Qarn, a copy")
+    expect printed.contains("the Battle of the Reed Ford true true true true")
+    expect printed.contains("You were Goatherd") and not printed.contains("At your desk")
+  })
+}

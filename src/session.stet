@@ -12,6 +12,7 @@ import ./orders { Order }
 import ./pages
 import ./people { King }
 import ./prose
+import ./reckoning
 import ./ruin
 import ./stories { Story }
 import ./tastes
@@ -45,7 +46,14 @@ fn Session.run(edit self) {
   held = @court.archive.tablets
   losses = ruin.draw(@seed, held)
   say(narration.excavation(losses.lost_city, losses.survivors(held).size, held.size))
-  Console.print(monograph.write(@court.history(losses)))
+  findings = @court.history(losses)
+  Console.print(monograph.write(findings))
+  while @ask("read N to check her sources; truth to see how near she came") != :desk(:truth) {
+    say("You have been dead for some time, and can only read.")
+  }
+
+  truths = @events.map(event => event.truth)
+  Console.print(reckoning.write(truths, findings, @court.has_dismissed_scribe()))
 }
 
 fn Session.serve(edit self) {

@@ -1,0 +1,17 @@
+import ./events
+import ./samples { parade, retreat }
+
+fn believing(believed: Account) -> Finding { Finding { believed, witnesses: [], rejections: [] } }
+
+expect marks(retreat, [believing(parade)]) == [:right, :wrong, :wrong, :unknown]
+expect marks(retreat, []) == [:unknown, :unknown, :unknown, :unknown]
+
+test "the epithet follows what she came to believe" {
+  truths = events.draw(1).map(event => event.truth)
+  honest = write(truths, truths.map(truth => believing(truth)), false)
+  expect honest.contains("40 right, 0 wrong and 0 missing") and honest.contains("OF HISTORY")
+
+  lies = truths.map(truth => believing(Account { ..truth, doer: :oum, count: 1 }))
+  expect write(truths, lies, false).contains("Scribe to Five Kings, and FATHER OF LIES")
+  expect write(truths, [], true).contains("Goatherd, and THE GREAT SILENCE")
+}
