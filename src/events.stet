@@ -112,9 +112,9 @@ fn draw_truth(edit rng: random.Rng, story: Story, year: Year) -> Account {
 fn draw_city(edit rng: random.Rng) -> City { City.all[rng.below(City.all.size)] }
 
 fn draw_witness(edit rng: random.Rng) -> Witness {
-  match rng.below(5) {
-    0 => :nobody
-    1 => :clerk
+  match rng.below(7) {
+    0 | 1 => :nobody
+    2 | 3 => :clerk
     else => :foreigner(draw_city(edit rng))
   }
 }

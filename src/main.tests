@@ -82,12 +82,13 @@ test "an order can be obeyed, refused, dodged or met in the scribe's own way" wi
 
 test "the heir asks about a tablet that an envoy contradicts" with scenarios {
   with_game(() => {
-    asked = "Ours names Ashmu, but tablet 7 (a foreign annal in Ilvany) names Pim."
+    asked = "Ours calls it a triumph, but tablet 4 (a foreign annal in Tesh) calls it a failure."
     expect play("{two_boasts}; carve").contains(asked)
     expect play("{two_boasts}; carve").contains("This is not the moment")
     expect play("{two_boasts}; deny").contains("shown the moat. Favour +1")
     expect play("{two_boasts}; plead").contains("flesh and blood.' Favour -3")
-    expect play("{two_boasts}; confess; read 8").contains("the year 108. Pim went into the thicket")
+    expect play("{two_boasts}; confess; read 8")
+      .contains("I, the scribe, swear to this of the year 103.")
   })
 }
 

@@ -92,7 +92,7 @@ pub fn Demand.applied_to(self, account: Account) -> Account {
 }
 
 pub table Response | points: Int {
-  obeyed           | 1
+  obeyed           | 0
   smashed          | -1
   defied           | -2
 }

@@ -26,8 +26,8 @@ pub const help = """
     undo          start the draft again
     carve         commit it to clay
   When a king orders a revision, all of those, and:
-    obey          carve it as ordered (+1 favour)
-    smash         let the tablet slip (-1)
+    obey          carve it as ordered (this is merely expected)
+    smash         let the tablet slip (-1 favour)
     refuse        leave it as it is (-2)
   When a king questions you: deny, plead or confess, as explained at the time.
   At any time:

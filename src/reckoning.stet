@@ -19,7 +19,7 @@ table Epithet | title: Str            | comment: Str {
 
 // Out of a game's forty facts.
 table epithet(right: Int, wrong: Int, unknown: Int) -> Epithet {
-  28..=40 | _       | _       => :historian
+  32..=40 | _       | _       => :historian
   _       | 16..=40 | _       => :liar
   _       | _       | 20..=40 => :eraser
   _       | _       | _       => :muddler
