@@ -24,8 +24,9 @@ fn chapter(finding: Finding) -> Text {
     prose.wrapped(belief),
   ]
 
+  var reasons_given = List<Text>()
   for _, alike in finding.rejections.group_by(rejection => rejected_statement(rejection)) {
-    lines.push(prose.wrapped(refutation(alike), "  * ", "    "))
+    lines.push(prose.wrapped(refutation(alike, edit reasons_given), "  * ", "    "))
   }
 
   lines.join("\n")
@@ -49,15 +50,19 @@ fn rejected_statement(rejection: Rejection) -> Statement {
   rejection.witness.account.says(rejection.part) else panic("she rejects only what a tablet says")
 }
 
-// `alike` has the rejections of one statement, which share an objection.
-fn refutation(alike: [Rejection]) -> Text {
+// `alike` has the rejections of one statement, which share an objection. She gives each reason for
+// preferring a tablet only once in a chapter, but always cites the tablet.
+fn refutation(alike: [Rejection], edit reasons_given: List<Text>) -> Text {
   strongest =
     alike.max_by(rejection => Int(rejection.witness.trust)) else panic("a group isn't empty")
   account = strongest.witness.account
   cited = pages.citation(strongest.objection.source)
   evidence = match strongest.objection.ground {
     :contradicted(statement, trust) => {
-      "{cited} {inscriptions.asserts(statement)}, and {preference(strongest.witness.trust, trust)}"
+      reason: Text = preference(strongest.witness.trust, trust)
+      because = if reasons_given.has(reason) { "" } else { ", and {reason}" }
+      reasons_given.push(reason)
+      "{cited} {inscriptions.asserts(statement)}{because}"
     }
     :unborn(born) => "{cited} puts the birth in {born}, and this was {account.year}"
     :child(age) => "by {cited}, that is a child of {age}, however gifted"

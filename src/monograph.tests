@@ -14,6 +14,13 @@ test "a tablet and its copy are refuted together, by a named source" {
   expect text.contains("Its chief misfortune was Ashmu")
 }
 
+test "a reason is given once, and the source every time" {
+  annal = reporting(4, :abroad(:qarn), :annal, Account { ..retreat, count: none })
+  text = book([inscribed(2, Account { ..parade, doer: :pim }), annal])
+  expect text.count("tablet 4 (a foreign annal in Qarn)") == 2
+  expect text.count("foreigners had no king") == 1
+}
+
 test "impossible dates and numbers are cited" {
   tomb = Tablet { number: 3, place: :tomb, writing: :epitaph(:belu, Life { born: 96, died: 121 }) }
   for (year, cited) in [(90, "birth in 96"), (103, "a child of 7"), (130, "death in 121")] {

@@ -143,13 +143,20 @@ pub fn ruling_text(hearing: Hearing, ruling: Ruling) -> Text {
   patron = hearing.last_patron().title()
   match ruling {
     :vindicated =>
-      "You ask who is likelier to lie, a king or a foreigner. The envoy is shown the moat."
+      "You ask who is likelier to lie, a king or a foreigner. {envoy_fate(hearing.king)}"
     :excused => "{king} runs a thumb over the chisel marks. 'That is {patron} all over.'"
     :doubted => "'I see no sign of a struggle,' says {king}, but lets it pass."
     :confessed => "You tell it as it was. The priests seal it up in the temple, with tongs."
     :insulted => "'You are calling {patron} a liar,' says {king}. 'My own flesh and blood.'"
     :caught => "{king} looks at the tablet, and at you, and at the tablet. Someone fetches a guard."
   }
+}
+
+table envoy_fate(king: King) -> Str {
+  :ashmu or :belu => "The envoy is shown the moat."
+  :korrag         => "The envoy leaves by the window."
+  :nintu          => "The envoy is charged duty on the tablet."
+  :ezzo           => "The envoy is prayed for, at close range."
 }
 
 pub fn command(order: Order) -> Text {
@@ -183,10 +190,17 @@ pub fn order_forecast(response: Response, favour: Favour) -> Text {
 
 pub fn order_outcome(king: King, response: Response) -> Text {
   match response {
-    :obeyed => "You sweep up the chips. 'It has always said that,' says {king.title()}."
+    :obeyed => "You sweep up the chips. {approval(king)}"
     :smashed => "The tablet slips from your hands, twice. {king.title()} is not quite convinced."
     :defied => "You explain that the clay is very hard. {king.title()} says that so are the mines."
   }
+}
+
+table approval(king: King) -> Str {
+  :ashmu or :belu => "'It has always said that,' says the king."
+  :korrag         => "Korrag holds it the wrong way up, and nods."
+  :nintu          => "Nintu enters it in the accounts as a correction."
+  :ezzo           => "Ezzo gives thanks for the miraculous recovery of the original."
 }
 
 pub const retirement =

@@ -13,7 +13,8 @@ pub const opening = """
   happen, and you will be asked to write down something else.
 
   Please five kings, if you can. Long after, a historian will dig up what is
-  left. Whether she learns the truth, or swallows your finest lies, is up to you.
+  left. Slip the truth past the kings, or your finest lies past her. Or leave
+  her nothing at all.
   """
 
 pub const help = """
@@ -36,6 +37,11 @@ pub const help = """
     people        who can be named, and their dates
     look          see where you are
     help, quit
+
+  Historians trust, from most to least: receipts and confessions; inscriptions
+  that admit the mishap; foreign annals; other inscriptions; anything recut;
+  and last, a tablet with an impossible date or number. Tablet 1 says how many
+  there are of everything, and nobody does great deeds before the age of 12.
   """
 
 table introduction(person: Person) -> Str {
@@ -112,6 +118,7 @@ pub fn kind(tablet: Tablet) -> Text {
 
 // As in "tablet 3 (a copy in Tesh)".
 pub fn citation(tablet: Tablet) -> Text {
+  if tablet.report() is none { return "tablet {tablet.number} ({kind(tablet)})" }
   "tablet {tablet.number} ({kind(tablet)} {place_name(tablet.place)})"
 }
 

@@ -48,12 +48,16 @@ fn Session.run(edit self) {
   say(narration.excavation(losses.lost_city, losses.survivors(held).size, held.size))
   findings = @court.history(losses)
   Console.print(monograph.write(findings))
+  @haunt_the_library() catch Quit(_) { return }
+  truths = @events.map(event => event.truth)
+  Console.print(reckoning.write(truths, findings, @court.has_dismissed_scribe()))
+}
+
+// Lets the player check her citations, until they ask for the truth.
+fn Session.haunt_the_library(edit self) {
   while @ask("read N to check her sources; truth to see how near she came") != :desk(:truth) {
     say("You have been dead for some time, and can only read.")
   }
-
-  truths = @events.map(event => event.truth)
-  Console.print(reckoning.write(truths, findings, @court.has_dismissed_scribe()))
 }
 
 fn Session.serve(edit self) {
