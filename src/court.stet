@@ -136,7 +136,18 @@ pub fn Court.end_age(edit self, all_events: [Event]) {
 }
 
 pub fn Court.history(self, losses: Ruin) -> List<Finding> {
+  // Nothing but the survivors can sway her, and she quotes nothing else.
   claim result == historian.study(losses.survivors(@archive.tablets))
+  claim every finding in result {
+    (every witness in finding.witnesses { has_survived(@archive, losses, witness.tablet) })
+      and every rejection in finding.rejections {
+        has_survived(@archive, losses, rejection.objection.source)
+      }
+  }
 
   historian.study(losses.survivors(@archive.tablets))
+}
+
+spec fn has_survived(held: Archive, losses: Ruin, tablet: Tablet) -> Bool {
+  held.tablets.has(tablet) and ruin.survives(tablet, losses)
 }

@@ -1,5 +1,9 @@
 // How the historian weighs the tablets on her shelf. She is given nothing else.
 import ./accounts { Account, Part, Statement }
+import ./standards {
+  believes_nothing_impossible, believes_only_tablets, cites_for_every_rejection,
+  drops_nothing_in_silence, is_credible, is_possible, is_sound, proves_impossible, testifies,
+}
 import ./tablets { Report, Tablet }
 
 // Nobody younger than this leads an army or digs a canal.
@@ -29,11 +33,23 @@ pub data Finding { believed: Account, witnesses: List<Witness>, rejections: List
 
 // One finding for each event that's mentioned on the shelf, in order of date.
 pub fn study(shelf: [Tablet]) -> List<Finding> {
+  claim every finding in result { is_sound(shelf, finding) }
+  claim every tablet in shelf {
+    if tablet.account() is some(account) {
+      any finding in result { finding.believed.blank() == account.blank() }
+    }
+  }
+
   topics(shelf).map(topic => investigate(shelf, topic))
 }
 
 // A topic is a blank account, which has only a story and a year.
 fn topics(shelf: [Tablet]) -> List<Account> {
+  claim every topic in result { topic.is_blank() }
+  claim every tablet in shelf {
+    if tablet.account() is some(account) { result.has(account.blank()) }
+  }
+
   var found = List<Account>()
   for tablet in shelf {
     account = tablet.account() else continue
@@ -44,6 +60,13 @@ fn topics(shelf: [Tablet]) -> List<Account> {
 }
 
 fn investigate(shelf: [Tablet], topic: Account) -> Finding {
+  require topic.is_blank()
+  claim result.believed.blank() == topic
+  claim cites_for_every_rejection(shelf, result)
+  claim drops_nothing_in_silence(shelf, result)
+  claim believes_only_tablets(shelf, result)
+  claim believes_nothing_impossible(shelf, result)
+
   witnesses = witnesses_to(shelf, topic)
   believed = Account {
     ..topic,
@@ -58,6 +81,13 @@ fn investigate(shelf: [Tablet], topic: Account) -> Finding {
 }
 
 fn witnesses_to(shelf: [Tablet], topic: Account) -> List<Witness> {
+  claim every witness in result { testifies(shelf, witness, topic) }
+  claim every tablet in shelf {
+    if tablet.account()?.blank() == topic {
+      any witness in result { witness.tablet == tablet }
+    }
+  }
+
   var witnesses = List<Witness>()
   for tablet in shelf {
     report = tablet.report() else continue
@@ -83,6 +113,12 @@ fn trust_in(shelf: [Tablet], report: Report) -> Trust {
 
 // The most trusted witness that says something possible about this part. The first wins a tie.
 fn best_witness(shelf: [Tablet], witnesses: [Witness], part: Part) -> Witness? {
+  claim if result is some(best) {
+    witnesses.has(best) and is_credible(shelf, best.account, part)
+  } else {
+    every witness in witnesses { not is_credible(shelf, witness.account, part) }
+  }
+
   var best: Witness? = none
   for witness in witnesses {
     if witness.account.says(part) is none { continue }
@@ -94,16 +130,30 @@ fn best_witness(shelf: [Tablet], witnesses: [Witness], part: Part) -> Witness? {
 }
 
 fn rejections_of(shelf: [Tablet], witnesses: [Witness], part: Part) -> List<Rejection> {
+  spec accepted = best_witness(shelf, witnesses, part)
+  claim every rejection in result {
+    rejection.part == part
+      and witnesses.has(rejection.witness)
+      and objection_to(shelf, accepted, rejection.witness.account, part) == rejection.objection
+  }
+
+  claim every witness in witnesses {
+    objection_to(shelf, accepted, witness.account, part) is none
+      or any rejection in result { rejection.witness == witness }
+  }
+
   best = best_witness(shelf, witnesses, part)
   var rejections = List<Rejection>()
   for witness in witnesses {
-    objection = impossibility(shelf, witness.account, part)
-      else contradiction(best, witness.account, part)
-      else continue
+    objection = objection_to(shelf, best, witness.account, part) else continue
     rejections.push(Rejection { witness, part, objection })
   }
 
   rejections
+}
+
+fn objection_to(shelf: [Tablet], best: Witness?, account: Account, part: Part) -> Objection? {
+  impossibility(shelf, account, part) else contradiction(best, account, part)
 }
 
 fn contradiction(best: Witness?, account: Account, part: Part) -> Objection? {
@@ -114,6 +164,12 @@ fn contradiction(best: Witness?, account: Account, part: Part) -> Objection? {
 }
 
 fn impossibility(shelf: [Tablet], account: Account, part: Part) -> Objection? {
+  claim if result is some(objection) {
+    shelf.has(objection.source) and proves_impossible(objection, account, part)
+  } else {
+    is_possible(shelf, account, part)
+  }
+
   for source in shelf {
     if rules_out(source, account, part) is some(ground) { return Objection { source, ground } }
   }

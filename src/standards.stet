@@ -1,0 +1,110 @@
+// The standards that the historian's findings are proved to meet. They are written from the rules
+// in NOTES.md, and call none of her code.
+import ./accounts { Account, Part }
+import ./historian { Finding, Objection, Rejection, Witness }
+import ./tablets { Tablet }
+
+pub spec fn is_sound(shelf: [Tablet], finding: Finding) -> Bool {
+  cites_for_every_rejection(shelf, finding)
+    and drops_nothing_in_silence(shelf, finding)
+    and believes_only_tablets(shelf, finding)
+    and believes_nothing_impossible(shelf, finding)
+}
+
+pub spec fn cites_for_every_rejection(shelf: [Tablet], finding: Finding) -> Bool {
+  every rejection in finding.rejections { is_founded(shelf, finding.believed, rejection) }
+}
+
+// A tablet on the shelf says it, she doesn't believe it, and the tablet that she cites is on the
+// shelf too, and really shows what she says that it does.
+pub spec fn is_founded(shelf: [Tablet], believed: Account, rejection: Rejection) -> Bool {
+  account = rejection.witness.account
+  part = rejection.part
+  objection = rejection.objection
+  testifies(shelf, rejection.witness, believed.blank())
+    and account.says(part) is not none
+    and account.says(part) != believed.says(part)
+    and shelf.has(objection.source)
+    and (proves_impossible(objection, account, part) or contradicts(objection, account, part))
+}
+
+// Whatever a tablet says of the event, she either believes it or rejects it openly.
+pub spec fn drops_nothing_in_silence(shelf: [Tablet], finding: Finding) -> Bool {
+  every tablet in shelf {
+    every part: Part {
+      if tablet.account() is some(account) and account.blank() == finding.believed.blank() {
+        account.says(part) is none
+          or account.says(part) == finding.believed.says(part)
+          or any rejection in finding.rejections {
+            rejection.witness.tablet == tablet and rejection.part == part
+          }
+      }
+    }
+  }
+}
+
+pub spec fn believes_only_tablets(shelf: [Tablet], finding: Finding) -> Bool {
+  believed = finding.believed
+  (every witness in finding.witnesses { testifies(shelf, witness, believed.blank()) })
+    and every part: Part {
+      believed.says(part) is none
+        or any witness in finding.witnesses { witness.account.says(part) == believed.says(part) }
+    }
+}
+
+pub spec fn believes_nothing_impossible(shelf: [Tablet], finding: Finding) -> Bool {
+  every part: Part { is_possible(shelf, finding.believed, part) }
+}
+
+pub spec fn testifies(shelf: [Tablet], witness: Witness, topic: Account) -> Bool {
+  shelf.has(witness.tablet)
+    and witness.tablet.account() == witness.account
+    and witness.account.blank() == topic
+}
+
+pub spec fn is_credible(shelf: [Tablet], account: Account, part: Part) -> Bool {
+  account.says(part) is not none and is_possible(shelf, account, part)
+}
+
+// The cited tablet tells of the same event, and says something else about this part.
+pub spec fn contradicts(objection: Objection, account: Account, part: Part) -> Bool {
+  objection.ground is :contradicted(theirs, _)
+    and objection.source.account() is some(other)
+    and other.blank() == account.blank()
+    and other.says(part) == theirs
+    and account.says(part) != theirs
+}
+
+// The date or the limit that she quotes is the one on the cited tablet, and the account breaks it.
+pub spec fn proves_impossible(objection: Objection, account: Account, part: Part) -> Bool {
+  match objection.source.writing {
+    :epitaph(person, life) => part == :name and account.doer == person and match objection.ground {
+      :unborn(born) => born == life.born and account.year < born
+      :child(age) => age == account.year - life.born and 0 <= age < 12
+      :dead(died) => died == life.died and account.year > died
+      :contradicted(_, _) | :too_many(_) => false
+    }
+    :survey(survey) => part == :number
+      and objection.ground is :too_many(limit)
+      and limit == survey.limit(account.story.wording().measure)
+      and account.count is some(count)
+      and count > limit
+    :report(_) => false
+  }
+}
+
+// The doer was alive and at least twelve, and the number is within the survey's, as far as the
+// shelf can tell.
+pub spec fn is_possible(shelf: [Tablet], account: Account, part: Part) -> Bool {
+  every tablet in shelf {
+    match tablet.writing {
+      :epitaph(person, life) if part == :name and account.doer == person => {
+        life.born + 12 <= account.year <= life.died
+      }
+      :survey(survey) if part == :number and account.count is some(count) => {
+        count <= survey.limit(account.story.wording().measure)
+      }
+      else => true
+    }
+  }
+}
