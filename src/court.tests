@@ -1,3 +1,8 @@
+import ./accounts { Edit }
+import ./monograph
+import ./narration
+import ./pages
+
 fn parade() -> Event {
   Event { ..events.draw(1)[0], copy_for: :tesh, witness: :foreigner(:qarn) }
 }
@@ -91,4 +96,82 @@ test "the historian has nothing that was smashed, lost, or in the lost city" {
   expect sources(court, Ruin { lost_city: :ilvany, lost_tablets: [] }) == [3, 4]
   expect sources(court, Ruin { lost_city: :tesh, lost_tablets: [] }) == [4]
   expect sources(court, Ruin { lost_city: :ilvany, lost_tablets: [4] }) == [3]
+}
+
+// What a scribe does in one scene: edits for a draft, or an answer for a hearing.
+data Whim { edits: List<Edit>, answer: Answer }
+
+fn Whim.applied_to(self, account: Account) -> Account {
+  var draft = account
+  for change in @edits {
+    // An edit that's refused leaves the draft as it was, as it does at the desk.
+    draft = draft.edited(change) catch _ { continue }
+  }
+
+  draft
+}
+
+// Plays all five reigns, whatever the scribe's favour, taking the whims in turn.
+fn played(seed: Int, whims: [Whim]) -> Court {
+  var court = Court.new(), turn = 0
+  all_events = events.draw(seed)
+  for king in King.all {
+    coronation = court.crown(king, events.envoys(seed, king))
+    if coronation.hearing is some(hearing) {
+      expect narration.question(hearing).contains(king.title())
+      event = all_events.first_where(event => event.truth.story == hearing.account.story)
+        else panic("the hearing is about an event of this game")
+      _ = court.answer(hearing, next(whims, edit turn).answer, event.truth)
+    }
+
+    for order in coronation.orders {
+      _ = court.revise(order, next(whims, edit turn).applied_to(order.account))
+    }
+
+    for event in all_events.filter(event => event.king == king) {
+      _ = court.record(event, next(whims, edit turn).applied_to(event.truth))
+    }
+  }
+
+  court.end_age(all_events)
+  court
+}
+
+fn next(whims: [Whim], edit turn: Int) -> Whim {
+  turn += 1
+  whims[turn % whims.size]
+}
+
+test "in any game, the printed book names the source for each rejection" (
+  seed: Int,
+  first: Whim,
+  rest: List<Whim>,
+) {
+  court = played(seed, rest + [first])
+  findings = court.history(ruin.draw(seed, court.archive.tablets))
+  chapters = monograph.write(findings).split_text("--- Year ").list()[1..]
+  expect chapters.size == findings.size
+  for index, finding in findings {
+    bullets =
+      chapters[index].words().list().join(" ").split_text("* I reject ").list()[1..].map(b => "{b}")
+    for rejection in finding.rejections {
+      expect bullets.any(bullet => {
+        (rejected, some(evidence)) = bullet.cut(':') else return false
+        numbers = rejected.split_text(" on tablet").last() else return false
+        numbers.replace(",", "").words().has("{rejection.witness.tablet.number}")
+          and evidence.contains(pages.citation(rejection.objection.source))
+      })
+    }
+  }
+}
+
+test "an honest scribe is believed in full, if every tablet survives" (seed: Int) {
+  court = played(seed, [Whim { edits: [], answer: :deny }])
+  findings = historian.study(court.archive.tablets)
+  for index, event in events.draw(seed) {
+    expect findings[index].believed == event.truth
+    for rejection in findings[index].rejections {
+      expect rejection.witness.tablet.report()?.source == :annal
+    }
+  }
 }

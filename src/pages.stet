@@ -86,7 +86,7 @@ pub fn draft(account: Account, king: King) -> Text {
     "mishap: {if account.has_mishap { "told" } else { "-" }}",
   ]
 
-  "{quoted(inscriptions.stately(account, king))}\n  {parts.join("   ")}"
+  "{quoted(inscriptions.stately(account, king))}\n{prose.wrapped(parts.join("; "), "  ", "  ")}"
 }
 
 pub fn place_name(place: Place) -> Text {
@@ -171,4 +171,16 @@ fn report_page(report: Report) -> Text {
 test "the list of people doesn't tell the future" {
   expect people_in(103).contains("Belu    born 96 ") and not people_in(103).contains("Ezzo")
   expect people_in(112).contains("born 60, died 112") and not people_in(120).contains("121")
+}
+
+test "a draft with a huge number still fits the page" {
+  account = Account {
+    story: :siege,
+    year: 123,
+    doer: :korrag,
+    outcome: :failure,
+    count: Int.max_value(),
+  }
+
+  expect draft(account, :korrag).lines().all(line => line.size < 80)
 }

@@ -1,6 +1,7 @@
 // The conversation with the player. It asks and prints, and leaves the rules to other modules.
 import io
 import ./accounts { Account }
+import ./archive { keeps_what_left }
 import ./commands { Command, DeskCommand, Query }
 import ./court { Court }
 import ./events { Event }
@@ -30,6 +31,9 @@ unique type Session {
   court: Court,
   year: Int = 0,
 }
+  claim every method {
+    keeps_what_left(old @court.archive.tablets, @court.archive.tablets)
+  }
 
 pub fn play(seed: Int) {
   Console.print(pages.opening)

@@ -1,0 +1,33 @@
+#!/bin/sh
+# Plays the built program, $PROGRAM, through all five reigns, and then with outsized input.
+set -eu
+
+expect_text() {
+  tr '\n' ' ' < out | tr -s ' |' ' ' | grep -qF -- "$1" || { echo "expected '$1'"; cat out; exit 1; }
+}
+
+# One line for each reign.
+tr ';' '\n' > moves <<'END'
+reverse;inflate 1000;carve;credit ashmu;inflate 10000;carve
+deny;obey;reverse;inflate;carve;reverse;inflate 1000;carve
+obey;obey;reverse;inflate;carve;reverse;inflate 1000;carve
+plead;obey;obey;credit nintu;inflate;carve;reverse;inflate;carve
+plead;obey;obey;reverse;inflate 100;carve;credit ezzo;inflate 1000;carve
+truth
+END
+
+"$PROGRAM" --seed 1 < moves > out
+expect_text 'You retire with both hands.'
+expect_text "I reject the name of Ashmu on tablet"
+expect_text "(Ashmu's epitaph) puts the death in 112"
+expect_text 'You were Scribe to Five Kings'
+
+# The same game and the same moves give the same history.
+"$PROGRAM" --seed 1 < moves | cmp - out
+
+# A line of ten megabytes is only a mistake, and a hundred thousand edits are only a long day.
+{ head -c 10000000 /dev/zero | tr '\0' x; echo; cat moves; } | "$PROGRAM" --seed 1 > out
+expect_text 'not a thing that scribes do'
+expect_text 'You were Scribe to Five Kings'
+{ yes reverse | head -n 100000; cat moves; } | "$PROGRAM" --seed 1 | tail -n 5 > out
+expect_text 'You were Scribe to Five Kings'
