@@ -31,6 +31,16 @@ pub fn Account.says(self, part: Part) -> Statement? {
   }
 }
 
+// The claims about edits and about the historian look at an account through `says`, so it mustn't
+// hide any difference.
+pub proof fn says_hides_nothing(a: Account, b: Account) {
+  require a.blank() == b.blank()
+  require a.says(:name) == b.says(:name) and a.says(:outcome) == b.says(:outcome)
+  require a.says(:number) == b.says(:number) and a.says(:mishap) == b.says(:mishap)
+
+  claim a == b
+}
+
 pub fn Account.blank(self) -> Account { Account { story: @story, year: @year } }
 
 pub fn Account.is_blank(self) -> Bool { self == @blank() }
