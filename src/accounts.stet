@@ -51,6 +51,12 @@ pub fn Account.tells(self, person: Person, outcome: Outcome) -> Bool {
 
 // The first part on which two accounts of one story disagree. Silence contradicts nothing.
 pub fn Account.conflict_with(self, other: Account) -> Part? {
+  claim if result is some(part) {
+    differ_on(self, other, part)
+  } else {
+    every part: Part { not differ_on(self, other, part) }
+  }
+
   if @story != other.story { return none }
   for part in Part.all {
     if @says(part) is some(ours) and other.says(part) is some(theirs) and ours != theirs {
@@ -59,6 +65,13 @@ pub fn Account.conflict_with(self, other: Account) -> Part? {
   }
 
   none
+}
+
+pub spec fn differ_on(a: Account, b: Account, part: Part) -> Bool {
+  a.story == b.story
+    and a.says(part) is not none
+    and b.says(part) is not none
+    and a.says(part) != b.says(part)
 }
 
 pub type Edit = omit(Part) | inflate(Factor) | reverse | credit(Person)

@@ -84,6 +84,12 @@ pub fn Court.crown(edit self, king: King, envoys: [City]) -> Coronation {
       and if hearing.discrepancy is some(other) { can_read(@archive, envoys, other.tablet) }
   }
 
+  claim if result.hearing is some(hearing) {
+    hearing.king == king
+      and hearings.rests_on(hearing, @archive.at_court(envoys))
+      and not @answered_for.has(hearing.account.story)
+  }
+
   claim every order in result.orders { can_read(@archive, [], order.tablet) }
 
   coronation = plan_coronation(king, @archive.at_court(envoys), @answered_for)

@@ -1,9 +1,9 @@
 // The question that a new king asks about an old tablet, and how he takes the answer.
-import ./accounts { Account, Part }
+import ./accounts { Account, Part, differ_on }
 import ./people { King }
 import ./stories { Story }
 import ./succession
-import ./tablets { Colophon, Tablet }
+import ./tablets { Colophon, Tablet, exceeds_survey }
 import ./tastes
 
 // From the gravest down.
@@ -26,7 +26,16 @@ pub data Hearing {
 // The gravest question that the shelf raises about a palace tablet. The scribe has already answered
 // for the `closed` stories, and isn't asked again.
 pub fn convene(king: King, shelf: [Tablet], closed: [Story]) -> Hearing? {
-  claim if result is some(hearing) { rests_on(hearing, shelf) }
+  claim if result is some(hearing) {
+    hearing.king == king and rests_on(hearing, shelf) and not closed.has(hearing.account.story)
+  }
+
+  // He doesn't let a contradiction pass without any question.
+  claim every tablet in shelf {
+    if tablet.account() is some(account) and not closed.has(account.story) {
+      if is_contradicted(tablet, shelf) { result is not none }
+    }
+  }
 
   var gravest: Hearing? = none
   for tablet in shelf {
@@ -40,14 +49,56 @@ pub fn convene(king: King, shelf: [Tablet], closed: [Story]) -> Hearing? {
   gravest
 }
 
+// The question quotes tablets that are on the shelf, word for word, and they bear out the charge.
 pub spec fn rests_on(hearing: Hearing, shelf: [Tablet]) -> Bool {
-  shelf.has(hearing.tablet) and if hearing.discrepancy is some(other) { shelf.has(other.tablet) }
+  shelf.has(hearing.tablet)
+    and hearing.tablet.place == :palace
+    and hearing.tablet.account() == hearing.account
+    and hearing.tablet.colophon() == hearing.colophon
+    and hearing.has_absurd_number == exceeds_survey(hearing.account, shelf)
+    and is_borne_out(hearing)
+    and if hearing.discrepancy is some(other) { is_real(other, hearing.account, shelf) }
+}
+
+spec fn is_borne_out(hearing: Hearing) -> Bool {
+  match hearing.offence {
+    :differs_from_copy => hearing.discrepancy is some(other) and other.tablet.colophon() is not none
+    :differs_from_annal => hearing.discrepancy is some(other) and other.tablet.colophon() is none
+    :slur => hearing.account.doer == hearing.king.person and hearing.account.outcome == :failure
+    :miscount => hearing.has_absurd_number
+  }
+}
+
+spec fn is_real(other: Discrepancy, account: Account, shelf: [Tablet]) -> Bool {
+  shelf.has(other.tablet)
+    and other.tablet.account() == other.account
+    and differ_on(account, other.account, other.part)
+}
+
+// It's an inscription in the palace, and some tablet on the shelf tells its story differently.
+spec fn is_contradicted(tablet: Tablet, shelf: [Tablet]) -> Bool {
+  tablet.place == :palace
+    and tablet.colophon() is not none
+    and tablet.account() is some(account)
+    and not is_undisputed(account, shelf)
+}
+
+spec fn is_undisputed(account: Account, shelf: [Tablet]) -> Bool {
+  every tablet in shelf {
+    every part: Part {
+      if tablet.account() is some(other) { not differ_on(account, other, part) }
+    }
+  }
 }
 
 fn examine(king: King, tablet: Tablet, shelf: [Tablet]) -> Hearing? {
   claim if result is some(hearing) {
-    hearing.tablet == tablet and if hearing.discrepancy is some(other) { shelf.has(other.tablet) }
+    hearing.king == king and hearing.tablet == tablet and tablet.account() == hearing.account
+  } else {
+    not is_contradicted(tablet, shelf)
   }
+
+  claim if result is some(hearing) and shelf.has(tablet) { rests_on(hearing, shelf) }
 
   if tablet.place != :palace { return none }
   account = try tablet.account()
@@ -71,7 +122,11 @@ fn examine(king: King, tablet: Tablet, shelf: [Tablet]) -> Hearing? {
 
 // A copy is numbered before the annal of the same event, so it's found first.
 fn find_discrepancy(account: Account, shelf: [Tablet]) -> Discrepancy? {
-  claim if result is some(other) { shelf.has(other.tablet) }
+  claim if result is some(other) {
+    is_real(other, account, shelf)
+  } else {
+    is_undisputed(account, shelf)
+  }
 
   for tablet in shelf {
     other = tablet.account() else continue

@@ -50,9 +50,23 @@ pub fn inscription(account: Account, colophon: Colophon) -> Writing {
 
 // None if there's no survey on the shelf.
 pub fn survey_limit(shelf: [Tablet], measure: Measure) -> Int? {
+  claim if result is some(limit) {
+    any tablet in shelf {
+      tablet.writing is :survey(survey) and survey.limit(measure) == limit
+    }
+  } else {
+    every tablet in shelf { tablet.writing is not :survey(_) }
+  }
+
   for tablet in shelf {
     if tablet.writing is :survey(survey) { return survey.limit(measure) }
   }
 
   none
+}
+
+pub spec fn exceeds_survey(account: Account, shelf: [Tablet]) -> Bool {
+  account.count is some(count)
+    and survey_limit(shelf, account.story.wording().measure) is some(limit)
+    and count > limit
 }

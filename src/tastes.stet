@@ -32,6 +32,8 @@ pub fn total(noticed: [Remark], king: King) -> Int { noticed.sum(remark => remar
 
 // `shelf` has the tablets that the king can consult.
 pub fn remarks(king: King, account: Account, shelf: [Tablet]) -> List<Remark> {
+  claim result.has(:absurd) == tablets.exceeds_survey(account, shelf)
+
   if account.is_blank() { return [:silence] }
   var noticed: List<Remark> = [on_deed(king, account)]
   if on_number(account, shelf) is some(remark) { noticed.push(remark) }
