@@ -38,6 +38,11 @@ fn Court.gain_favour(edit self, points: Int) { @favour = (@favour + points).clam
 
 // What the king would notice in this account.
 pub fn Court.remarks(self, king: King, account: Account) -> List<Remark> {
+  // No envoy is at court between coronations.
+  claim before tastes.remarks(_, _, shelf) {
+    every tablet in shelf { can_read(@archive, [], tablet) }
+  }
+
   tastes.remarks(king, account, @archive.at_court([]))
 }
 
@@ -84,13 +89,24 @@ pub fn Court.crown(edit self, king: King, envoys: [City]) -> Coronation {
       and if hearing.discrepancy is some(other) { can_read(@archive, envoys, other.tablet) }
   }
 
+  claim every order in result.orders { can_read(@archive, [], order.tablet) }
+
+  // The words that he acts on are those tablets' words.
+  spec shelf = (old @archive).at_court(envoys)
+  claim if result.basis is some(basis) { succession.rests_on(basis, king, shelf) }
   claim if result.hearing is some(hearing) {
     hearing.king == king
-      and hearings.rests_on(hearing, @archive.at_court(envoys))
+      and hearings.rests_on(hearing, shelf)
       and not @answered_for.has(hearing.account.story)
   }
 
-  claim every order in result.orders { can_read(@archive, [], order.tablet) }
+  claim every order in result.orders {
+    order.king == king and orders.rests_on(order, shelf) and order.tablet != result.basis?.tablet
+  }
+
+  claim result.orders.size <= 2
+  claim result.orders.size < 2 or result.orders[0].tablet != result.orders[1].tablet
+  claim @archive == old @archive
 
   coronation = plan_coronation(king, @archive.at_court(envoys), @answered_for)
   @gain_favour(coronation.points())

@@ -1,5 +1,5 @@
 // The revisions that a new king orders, and how he takes the result.
-import ./accounts { Account, Count }
+import ./accounts { Account, Count, Part }
 import ./people { King, Person }
 import ./tablets { Colophon, Tablet }
 
@@ -59,7 +59,12 @@ fn demand_for(wish: Wish, king: King, account: Account, shelf: [Tablet]) -> Dema
 // Each wish falls on the oldest tablet that it fits. The king spares `basis`, on which his claim
 // rests, and orders nothing twice.
 pub fn issue(king: King, shelf: [Tablet], basis: Tablet?) -> List<Order> {
-  claim every order in result { shelf.has(order.tablet) and order.tablet.place == :palace }
+  claim every order in result {
+    order.king == king and rests_on(order, shelf) and order.tablet != basis
+  }
+
+  claim result.size <= 2
+  claim result.size < 2 or result[0].tablet != result[1].tablet
 
   var issued = List<Order>()
   for wish in wishes(king) {
@@ -78,8 +83,50 @@ pub fn issue(king: King, shelf: [Tablet], basis: Tablet?) -> List<Order> {
   issued
 }
 
+// The order quotes a palace tablet on the shelf, word for word, and asks for something that it
+// doesn't yet say. An audit holds it to the limit in the shelf's survey.
+pub spec fn rests_on(order: Order, shelf: [Tablet]) -> Bool {
+  shelf.has(order.tablet)
+    and quotes_its_tablet(order)
+    and not meets(order.account, order.demand)
+    and if order.demand is :reduce_to(limit) {
+      tablets.survey_limit(shelf, order.account.story.wording().measure) == limit
+    }
+}
+
+pub spec fn quotes_its_tablet(order: Order) -> Bool {
+  order.tablet.place == :palace
+    and order.tablet.account() == order.account
+    and order.tablet.colophon() == order.colophon
+}
+
+spec fn meets(account: Account, demand: Demand) -> Bool {
+  match demand {
+    :glorify(person) => account.doer == person and account.outcome == :triumph
+    :disgrace(person) => account.doer == person and account.outcome == :failure
+    :drop_mishap => not account.has_mishap
+    :reduce_to(limit) => not (account.count is some(count) and count > limit)
+  }
+}
+
+spec fn concerns(demand: Demand, part: Part) -> Bool {
+  match demand {
+    :glorify(_) | :disgrace(_) => part is :name | :outcome
+    :drop_mishap => part == :mishap
+    :reduce_to(_) => part == :number
+  }
+}
+
 // The account with the demand carried out, and nothing else changed.
 pub fn Demand.applied_to(self, account: Account) -> Account {
+  claim meets(result, self) and result.blank() == account.blank()
+  claim every part: Part {
+    concerns(self, part) or result.says(part) == account.says(part)
+  }
+
+  claim if meets(account, self) { result == account }
+  claim if self is :reduce_to(limit) and result != account { result.count == limit }
+
   match self {
     :glorify(person) => Account { ..account, doer: person, outcome: :triumph }
     :disgrace(person) => Account { ..account, doer: person, outcome: :failure }
@@ -99,6 +146,12 @@ pub table Response | points: Int {
 
 // Any wording that meets the demand will do, unless it slips in a new slur on the king.
 pub fn Order.response_to(self, revised: Account) -> Response {
+  claim (result == :smashed) == revised.is_blank()
+  claim if result == :obeyed { meets(revised, @demand) }
+  claim if result == :defied {
+    not meets(revised, @demand) or revised.tells(@king.person, :failure)
+  }
+
   if revised.is_blank() { return :smashed }
   adds_slur = revised.tells(@king.person, :failure) and not @account.tells(@king.person, :failure)
   if @demand.applied_to(revised) == revised and not adds_slur { :obeyed } else { :defied }

@@ -34,10 +34,7 @@ pub data Basis { pretext: Pretext, tablet: Tablet, account: Account }
 // Takes the best pretext there is, from the palace if he can, and then from the latest event. None
 // if no tablet tells of any event.
 pub fn find_basis(king: King, shelf: [Tablet]) -> Basis? {
-  claim if result is some(basis) {
-    shelf.has(basis.tablet) and basis.tablet.account() == basis.account
-  }
-
+  claim if result is some(basis) { rests_on(basis, king, shelf) }
   claim (result is none) == shelf.all(tablet => tablet.account() is none)
 
   var best: Basis? = none
@@ -48,6 +45,22 @@ pub fn find_basis(king: King, shelf: [Tablet]) -> Basis? {
   }
 
   best
+}
+
+// The king quotes a tablet on the shelf, word for word, and it says what his pretext needs.
+pub spec fn rests_on(basis: Basis, king: King, shelf: [Tablet]) -> Bool {
+  account = basis.account
+  shelf.has(basis.tablet) and basis.tablet.account() == account and match basis.pretext {
+    :own_triumph => account.outcome == :triumph and account.doer == king.person
+    :ancestor_triumph => {
+      account.outcome == :triumph and account.doer is some(doer) and reveres(king, doer)
+    }
+    :foe_failure =>
+      account.outcome == :failure and account.doer is some(doer) and resents(king, doer)
+    :miscount => tablets.exceeds_survey(account, shelf)
+    :borrowed_triumph => account.outcome == :triumph
+    :loophole => account.outcome != :triumph
+  }
 }
 
 // The lower, the better.
