@@ -11,6 +11,12 @@ pub spec fn keeps_what_left(before: [Tablet], after: [Tablet]) -> Bool {
     and every index, tablet in before { tablet.place == :palace or after[index] == tablet }
 }
 
+// No tablet has been added or taken away, and all but this one are as they were.
+pub spec fn changes_only(number: Int, before: [Tablet], after: [Tablet]) -> Bool {
+  before.size == after.size
+    and every index, tablet in before { tablet.number == number or after[index] == tablet }
+}
+
 pub fn Archive.new() -> Archive { Archive {} }
 
 pub fn Archive.get(self, number: Int) -> Tablet? {
@@ -47,7 +53,9 @@ pub type BeyondReach {}
 
 pub fn Archive.recut(edit self, number: Int, writing: Writing) {
   claim succeeds == ((old self).get(number)?.place == :palace)
-  claim if succeeds { @get(number)?.writing == writing }
+  claim if succeeds { @get(number) == Tablet { number, place: :palace, writing } }
+  claim changes_only(number, old @tablets, @tablets)
+  claim if fails { @tablets == old @tablets }
 
   index = @index_in_palace(number)
   @tablets[index].writing = writing
@@ -56,6 +64,9 @@ pub fn Archive.recut(edit self, number: Int, writing: Writing) {
 pub fn Archive.smash(edit self, number: Int) {
   claim succeeds == ((old self).get(number)?.place == :palace)
   claim if succeeds { @get(number)?.place == :smashed }
+  claim @get(number)?.writing == (old self).get(number)?.writing
+  claim changes_only(number, old @tablets, @tablets)
+  claim if fails { @tablets == old @tablets }
 
   index = @index_in_palace(number)
   @tablets[index].place = :smashed

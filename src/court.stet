@@ -1,6 +1,6 @@
 // The state of one game, and the moves that change it.
 import ./accounts { Account }
-import ./archive { Archive, is_at_court, keeps_what_left }
+import ./archive { Archive, changes_only, is_at_court, keeps_what_left }
 import ./events { Event }
 import ./stories { Story }
 import ./succession { Basis }
@@ -25,6 +25,7 @@ pub type Court {
   answered_for: List<Story> = [],
 }
   claim every method { keeps_what_left(old @archive.tablets, @archive.tablets) }
+  claim every method { (old @answered_for).is_prefix_of(@answered_for) }
 
 pub fn Court.new() -> Court {
   var start = Archive.new()
@@ -51,6 +52,23 @@ pub fn Court.remarks(self, king: King, account: Account) -> List<Remark> {
 pub fn Court.record(edit self, event: Event, account: Account) -> List<Tablet> {
   claim result.is_empty() == account.is_blank()
   claim every tablet in result { tablet.account() == account and @archive.tablets.has(tablet) }
+  claim every tablet in result { tablet.colophon() == Colophon { cut_under: event.king } }
+  claim account.is_blank() or match event.copy_for {
+    some(city) =>
+      result.size == 2 and result[0].place == :palace and result[1].place == :abroad(city)
+    none => result.size == 1 and result[0].place == :palace
+  }
+
+  // The older tablets are as they were, and the only other new one is the witness's.
+  spec made = (old @archive).tablets.size
+  claim (old @archive.tablets + result).is_prefix_of(@archive.tablets)
+  claim match event.testimony() {
+    some((place, report)) => @archive.tablets.size == made + result.size + 1
+      and @archive.tablets.last() is some(last)
+      and last.place == place
+      and last.report() == report
+    none => @archive.tablets.size == made + result.size
+  }
 
   @gain_favour(tastes.total(@remarks(event.king, account), event.king))
   var carved = List<Tablet>()
@@ -119,6 +137,18 @@ spec fn can_read(held: Archive, envoys: [City], tablet: Tablet) -> Bool {
 
 // A confession swears to the truth, and is sealed up in the temple, where no king reads it.
 pub fn Court.answer(edit self, hearing: Hearing, answer: Answer, truth: Account) -> Ruling {
+  claim (old @archive.tablets).is_prefix_of(@archive.tablets)
+  claim if answer == :confess {
+    @archive.tablets.size == old @archive.tablets.size + 1
+      and @archive.tablets.last() is some(sworn)
+      and sworn.place == :temple
+      and sworn.report() == Report { account: truth, source: :confession }
+  } else {
+    @archive == old @archive
+  }
+
+  claim @answered_for.has(hearing.account.story)
+
   if answer == :confess {
     _ = @archive.add(:temple, :report(Report { account: truth, source: :confession }))
   }
@@ -132,6 +162,21 @@ pub fn Court.answer(edit self, hearing: Hearing, answer: Answer, truth: Account)
 // Answers an order with a new account for its tablet. A blank one smashes the tablet, and an
 // unchanged one leaves it without a mark.
 pub fn Court.revise(edit self, order: Order, revised: Account) -> Response {
+  proved require can_carry_out(self, order)
+  claim succeeds
+  claim changes_only(order.tablet.number, old @archive.tablets, @archive.tablets)
+  claim @archive.get(order.tablet.number) is some(now)
+    and if revised.is_blank() {
+      now.place == :smashed
+    } else if revised == order.account {
+      now == order.tablet
+    } else {
+      now.place == :palace
+        and now.account() == revised
+        and now.colophon()
+          == Colophon { cut_under: order.colophon.cut_under, recut_under: order.king }
+    }
+
   number = order.tablet.number
   if revised.is_blank() {
     @archive.smash(number)
@@ -145,9 +190,16 @@ pub fn Court.revise(edit self, order: Order, revised: Account) -> Response {
   response
 }
 
+// The order's tablet is still in the palace, and still says what the king read on it.
+pub spec fn can_carry_out(court: Court, order: Order) -> Bool {
+  court.archive.get(order.tablet.number) == order.tablet and orders.quotes_its_tablet(order)
+}
+
 // Lets the age run out. Witnesses write down any events that the scribe didn't stay for, and
 // everyone is buried.
 pub fn Court.end_age(edit self, all_events: [Event]) {
+  claim (old @archive.tablets).is_prefix_of(@archive.tablets)
+
   for event in all_events {
     if not @recorded.has(event.truth.story) { @file_testimony(event) }
   }

@@ -65,6 +65,17 @@ test "a revision changes the palace's tablet, and not its copy" {
   }
 }
 
+test "an obeyed audit cuts the number down to the survey's, and changes nothing else" {
+  var court = Court.new()
+  boast = Account { ..parade().truth, doer: :oum, outcome: :triumph, count: 1_000_000 }
+  _ = court.record(parade(), boast)
+  _ = court.record(events.draw(1)[1], Account { ..events.draw(1)[1].truth, doer: :nintu })
+  order = court.crown(:nintu, []).orders[0]
+  expect court.revise(order, order.demand.applied_to(boast)) == :obeyed
+  expect court.archive.get(2)?.account() == Account { ..boast, count: 60_000 }
+  expect court.archive.get(3)?.account() == boast
+}
+
 test "not even a forged order reaches a copy" {
   var (court, order) = court_with_order()
   forged = Order { ..order, tablet: court.archive.tablets[2] }

@@ -1,9 +1,9 @@
 // The conversation with the player. It asks and prints, and leaves the rules to other modules.
 import io
 import ./accounts { Account }
-import ./archive { keeps_what_left }
+import ./archive { changes_only, keeps_what_left }
 import ./commands { Command, DeskCommand, Query }
-import ./court { Court }
+import ./court { Court, can_carry_out }
 import ./events { Event }
 import ./hearings { Answer, Hearing }
 import ./inscriptions
@@ -94,6 +94,8 @@ fn Session.crown(edit self, king: King) {
 }
 
 fn Session.stand_trial(edit self, hearing: Hearing) {
+  claim (old @court.archive.tablets).is_prefix_of(@court.archive.tablets)
+
   story = hearing.account.story
   Console.print(pages.heading("A question: {story.title()}"))
   answer = @choose_answer(hearing)
@@ -140,6 +142,9 @@ fn Session.record(edit self, event: Event) {
 }
 
 fn Session.revise(edit self, order: Order) {
+  proved require can_carry_out(@court, order)
+  claim changes_only(order.tablet.number, old @court.archive.tablets, @court.archive.tablets)
+
   Console.print(pages.heading("A revision: {order.account.story.title()}"))
   say("{narration.command(order)} {narration.copies_abroad(order, @court.archive.tablets)}")
   revised = @compose(:revision(order))
