@@ -24,8 +24,16 @@ pub type Court {
   recorded: List<Story> = [],
   answered_for: List<Story> = [],
 }
+  claim @archive.get(1) is some(first) and first.writing == :survey(events.survey)
+  claim every tablet in @archive.tablets { is_kept_safe(tablet) }
   claim every method { keeps_what_left(old @archive.tablets, @archive.tablets) }
   claim every method { (old @answered_for).is_prefix_of(@answered_for) }
+
+// Nobody smashes the survey or sends it away, and a confession is only ever in the temple.
+spec fn is_kept_safe(tablet: Tablet) -> Bool {
+  (tablet.writing is not :survey(_) or tablet.place == :palace)
+    and (tablet.report()?.source != :confession or tablet.place == :temple)
+}
 
 pub fn Court.new() -> Court {
   var start = Archive.new()
@@ -224,4 +232,15 @@ pub fn Court.history(self, losses: Ruin) -> List<Finding> {
 
 spec fn has_survived(held: Archive, losses: Ruin, tablet: Tablet) -> Bool {
   held.tablets.has(tablet) and ruin.survives(tablet, losses)
+}
+
+// The survey and every confession reach the historian, in every game.
+pub proof fn survey_and_confessions_survive(court: Court, seed: Int) {
+  claim if ruin.draw(seed, court.archive.tablets) returns losses {
+    every tablet in court.archive.tablets {
+      if tablet.number == 1 or tablet.report()?.source == :confession {
+        ruin.survives(tablet, losses)
+      }
+    }
+  }
 }

@@ -16,6 +16,10 @@ table percent_lost(place: Place) -> Int {
 
 // One city is never found, and nor are some tablets at home. The survey always is.
 pub fn draw(seed: Int, held: [Tablet]) -> Ruin {
+  claim every number in result.lost_tablets {
+    any tablet in held { tablet.number == number and can_be_lost_by_chance(tablet) }
+  }
+
   // The lower streams choose the events and each coronation's envoys.
   var rng = random.stream(seed, 1 + King.all.size), lost_tablets = List<Int>()
   lost_city = City.all[rng.below(City.all.size)]
@@ -25,6 +29,10 @@ pub fn draw(seed: Int, held: [Tablet]) -> Ruin {
   }
 
   Ruin { lost_city, lost_tablets }
+}
+
+pub spec fn can_be_lost_by_chance(tablet: Tablet) -> Bool {
+  tablet.writing is not :survey(_) and tablet.place is not :temple | :abroad(_)
 }
 
 pub fn Ruin.survivors(self, held: [Tablet]) -> List<Tablet> {
