@@ -102,6 +102,8 @@ pub fn Coronation.points(self) -> Int { (@basis?.pretext else :loophole).points 
 
 // This is all that a new king decides. It knows the past only by the tablets that he can read.
 fn plan_coronation(king: King, shelf: [Tablet], closed: [Story]) -> Coronation {
+  claim never uses people.life_of
+
   basis = succession.find_basis(king, shelf)
   hearing = hearings.convene(king, shelf, closed)
   Coronation { basis, hearing, orders: orders.issue(king, shelf, basis?.tablet) }

@@ -1,5 +1,6 @@
 // How the historian weighs the tablets on her shelf. She is given nothing else.
 import ./accounts { Account, Part, Statement }
+import ./people
 import ./standards {
   believes_nothing_impossible, believes_only_tablets, cites_for_every_rejection,
   drops_nothing_in_silence, is_credible, is_possible, is_sound, proves_impossible, testifies,
@@ -33,6 +34,7 @@ pub data Finding { believed: Account, witnesses: List<Witness>, rejections: List
 
 // One finding for each event that's mentioned on the shelf, in order of date.
 pub fn study(shelf: [Tablet]) -> List<Finding> {
+  claim never uses people.life_of
   claim every finding in result { is_sound(shelf, finding) }
   claim every tablet in shelf {
     if tablet.account() is some(account) {

@@ -1,6 +1,17 @@
 import cli
 import io
+import ./court
+import ./hearings
+import ./historian
+import ./orders
 import ./session
+import ./succession
+
+// There's no way round the functions whose claims say who may read what.
+claim never uses historian.study except [court.Court.history]
+claim never uses succession.find_basis except [court.Court.crown]
+claim never uses hearings.convene except [court.Court.crown]
+claim never uses orders.issue except [court.Court.crown]
 
 // Scribe to Five Kings: a game of royal inscriptions. Type `help` while you play.
 data Options {

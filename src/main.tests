@@ -87,8 +87,12 @@ test "the heir asks about a tablet that an envoy contradicts" with scenarios {
     expect play("{two_boasts}; carve").contains("This is not the moment")
     expect play("{two_boasts}; deny").contains("shown the moat. Favour +1")
     expect play("{two_boasts}; plead").contains("flesh and blood.' Favour -3")
-    expect play("{two_boasts}; confess; read 8")
-      .contains("I, the scribe, swear to this of the year 103.")
+    expect play("{two_boasts}; confess; read 8").contains(
+      [
+        "I, the scribe, swear to this of the year 103. Ashmu went out to the Reed Ford against 47",
+        "spearmen, and fled from them, and did not stop until the city gate. The royal chariot",
+      ].join(" ")
+    )
   })
 }
 

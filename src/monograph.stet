@@ -7,6 +7,8 @@ import ./people { Person }
 import ./prose
 
 pub fn write(findings: [Finding]) -> Text {
+  claim never uses people.life_of
+
   var sections: List<Text> = [pages.banner("THE KINGS OF UMMARA, by Dr. Ione Parrish")]
   for finding in findings { sections.push(chapter(finding)) }
   sections.push(pages.heading("Conclusion"))

@@ -34,6 +34,7 @@ unique type Session {
   claim every method {
     keeps_what_left(old @court.archive.tablets, @court.archive.tablets)
   }
+  claim every method { @seed == old @seed and @events == old @events }
 
 pub fn play(seed: Int) {
   Console.print(pages.opening)
@@ -45,6 +46,17 @@ pub fn play(seed: Int) {
 fn say(paragraph: Str) { Console.print("\n{prose.wrapped(paragraph)}") }
 
 fn Session.run(edit self) {
+  // The historian gets what this game's excavation found, and the book is written from that alone.
+  claim before Court.history(court, losses) {
+    losses == ruin.draw(old @seed, court.archive.tablets)
+  }
+
+  claim before monograph.write(findings) {
+    last Court.history returned studied and findings == studied
+  }
+
+  claim if succeeds { monograph.write called }
+
   @serve() catch Dismissed(_) { say(narration.dismissal) }
   @court.end_age(@events)
   held = @court.archive.tablets
@@ -78,6 +90,13 @@ fn Session.reign(edit self, king: King) {
 }
 
 fn Session.crown(edit self, king: King) {
+  // The king hears just the envoys who were announced.
+  claim before Court.crown(_, crowned, heard) {
+    crowned == king
+      and heard == events.envoys(old @seed, king)
+      and any narration.arrival(announced) returned _ { announced == heard }
+  }
+
   envoys = events.envoys(@seed, king)
   say(narration.arrival(envoys))
   coronation = @court.crown(king, envoys)
@@ -95,6 +114,14 @@ fn Session.crown(edit self, king: King) {
 
 fn Session.stand_trial(edit self, hearing: Hearing) {
   claim (old @court.archive.tablets).is_prefix_of(@court.archive.tablets)
+
+  // The court hears the player's own answer, and a confession swears to what really happened.
+  claim before Court.answer(_, heard, answer, sworn) {
+    heard == hearing
+      and (last Session.choose_answer returned chosen and answer == chosen)
+      and sworn.story == hearing.account.story
+      and any event in old @events { event.truth == sworn }
+  }
 
   story = hearing.account.story
   Console.print(pages.heading("A question: {story.title()}"))
@@ -128,6 +155,10 @@ fn Session.show_favour(self, points: Int) {
 }
 
 fn Session.record(edit self, event: Event) {
+  claim before Court.record(_, recorded, account) {
+    recorded == event and last Session.compose returned chosen and account == chosen
+  }
+
   truth = event.truth
   @year = truth.year
   Console.print(pages.heading("Year {truth.year}: {truth.story.title()}"))
@@ -144,6 +175,9 @@ fn Session.record(edit self, event: Event) {
 fn Session.revise(edit self, order: Order) {
   proved require can_carry_out(@court, order)
   claim changes_only(order.tablet.number, old @court.archive.tablets, @court.archive.tablets)
+  claim before Court.revise(_, given, revised) {
+    given == order and last Session.compose returned chosen and revised == chosen
+  }
 
   Console.print(pages.heading("A revision: {order.account.story.title()}"))
   say("{narration.command(order)} {narration.copies_abroad(order, @court.archive.tablets)}")
@@ -174,9 +208,32 @@ table choices_for(job: Job) -> Str {
 
 // Lets the player work on a draft, and returns it once it's to be carved.
 fn Session.compose(edit self, job: Job) -> Account {
+  // What's carved is the last draft that was shown, or what the player's reply makes of it.
+  claim if succeeds {
+    last Session.show_draft(_, _, shown) returned _
+      and last Session.ask returned command
+      and match (command, job) {
+        (:desk(:carve), _) => result == shown
+        (:reply(:obey), :revision(order)) => result == order.demand.applied_to(shown)
+        (:reply(:refuse), :revision(order)) => result == order.account
+        (:reply(:smash), :revision(_)) => result.is_blank()
+        else => false
+      }
+  }
+
+  // Each command works on the draft that's on show.
+  claim before Session.redrafted(_, _, worked_on, command) {
+    last Session.show_draft(_, _, shown) returned _
+      and worked_on == shown
+      and last Session.ask returned :desk(typed)
+      and command == typed
+  }
+
   var draft = job.first_draft()
   @show_draft(job, draft)
   loop {
+    invariant last Session.show_draft(_, _, shown) returned _ and shown == draft
+
     match (@ask(choices_for(job)), job) {
       (:desk(:carve), _) => return draft
       (:desk(command), _) => draft = @redrafted(job, draft, command) else continue
@@ -209,6 +266,18 @@ fn Session.show_draft(self, job: Job, draft: Account) {
 
 // Returns none, after saying why, if the command can't be carried out.
 fn Session.redrafted(self, job: Job, draft: Account, command: DeskCommand) -> Account? {
+  claim if result is some(next) {
+    match command {
+      :change(change) => draft.edited(change) returns edited and next == edited
+      :omit_all => next == draft.blank()
+      :truth => next.story == draft.story and any event in @events { event.truth == next }
+      :undo => next == job.first_draft()
+      :carve => next == draft
+    }
+  }
+
+  claim if command is :change(:credit(person)) { (result is none) == not person.is_born_by(@year) }
+
   match command {
     :change(:credit(person)) if not person.is_born_by(@year) => {
       say("You have never heard of anyone by that name.")
