@@ -3,7 +3,8 @@ import ./accounts { Account, Part, Statement }
 import ./people
 import ./standards {
   believes_nothing_impossible, believes_only_tablets, cites_for_every_rejection,
-  drops_nothing_in_silence, is_credible, is_possible, is_sound, proves_impossible, testifies,
+  drops_nothing_in_silence, is_credible, is_possible, is_sound, proves_impossible,
+  sides_with_the_better_tablet, testifies, worth,
 }
 import ./tablets { Report, Tablet }
 
@@ -68,6 +69,7 @@ fn investigate(shelf: [Tablet], topic: Account) -> Finding {
   claim drops_nothing_in_silence(shelf, result)
   claim believes_only_tablets(shelf, result)
   claim believes_nothing_impossible(shelf, result)
+  claim sides_with_the_better_tablet(shelf, result)
 
   witnesses = witnesses_to(shelf, topic)
   believed = Account {
@@ -84,6 +86,7 @@ fn investigate(shelf: [Tablet], topic: Account) -> Finding {
 
 fn witnesses_to(shelf: [Tablet], topic: Account) -> List<Witness> {
   claim every witness in result { testifies(shelf, witness, topic) }
+  claim every witness in result { Int(witness.trust) == worth(shelf, witness.tablet) }
   claim every tablet in shelf {
     if tablet.account()?.blank() == topic {
       any witness in result { witness.tablet == tablet }
@@ -119,6 +122,12 @@ fn best_witness(shelf: [Tablet], witnesses: [Witness], part: Part) -> Witness? {
     witnesses.has(best) and is_credible(shelf, best.account, part)
   } else {
     every witness in witnesses { not is_credible(shelf, witness.account, part) }
+  }
+
+  claim every witness in witnesses {
+    if is_credible(shelf, witness.account, part) {
+      result is some(best) and Int(best.trust) >= Int(witness.trust)
+    }
   }
 
   var best: Witness? = none

@@ -53,6 +53,12 @@ test "the copy abroad outweighs the recut original" {
   expect belief([recut, inscribed(3, parade, :abroad(:tesh))]).outcome == :triumph
 }
 
+test "of two tablets that she trusts alike, she takes the earlier" {
+  boast = Account { ..parade, doer: :pim }
+  expect belief([inscribed(2, parade), inscribed(3, boast)]) == parade
+  expect belief([inscribed(2, boast), inscribed(3, parade)]) == boast
+}
+
 fn belu_in(year: Int) -> List<Ground> {
   citations([inscribed(2, Account { ..parade, doer: :belu, year }), belu_tomb])
     .map(cited => cited.2)

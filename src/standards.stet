@@ -9,6 +9,7 @@ pub spec fn is_sound(shelf: [Tablet], finding: Finding) -> Bool {
     and drops_nothing_in_silence(shelf, finding)
     and believes_only_tablets(shelf, finding)
     and believes_nothing_impossible(shelf, finding)
+    and sides_with_the_better_tablet(shelf, finding)
 }
 
 pub spec fn cites_for_every_rejection(shelf: [Tablet], finding: Finding) -> Bool {
@@ -54,6 +55,31 @@ pub spec fn believes_only_tablets(shelf: [Tablet], finding: Finding) -> Bool {
 
 pub spec fn believes_nothing_impossible(shelf: [Tablet], finding: Finding) -> Bool {
   every part: Part { is_possible(shelf, finding.believed, part) }
+}
+
+// When she cites a conflicting text, she believes it, and it's at least as trustworthy as the one
+// that she rejects. So she can't reject both sides of a dispute.
+pub spec fn sides_with_the_better_tablet(shelf: [Tablet], finding: Finding) -> Bool {
+  every rejection in finding.rejections {
+    if rejection.objection.ground is :contradicted(theirs, _) {
+      finding.believed.says(rejection.part) == theirs
+        and worth(shelf, rejection.objection.source) >= worth(shelf, rejection.witness.tablet)
+    }
+  }
+}
+
+// The order of trust that `help` gives the player. The higher, the more trusted.
+pub spec fn worth(shelf: [Tablet], tablet: Tablet) -> Int {
+  report = tablet.report() else return 0
+  account = report.account
+  if not is_possible(shelf, account, :name) or not is_possible(shelf, account, :number) { return 0 }
+  match report.source {
+    :receipt | :confession => 5
+    :inscription(colophon) if colophon.recut_under is none and account.has_mishap => 4
+    :annal => 3
+    :inscription(colophon) if colophon.recut_under is none => 2
+    :inscription(_) => 1
+  }
 }
 
 pub spec fn testifies(shelf: [Tablet], witness: Witness, topic: Account) -> Bool {
