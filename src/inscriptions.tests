@@ -1,3 +1,4 @@
+import ./reviewer
 import ./samples { parade }
 
 test "the retreat as a parade" {
@@ -28,4 +29,8 @@ test "an inscription has each part that was kept, and no other" (account: Accoun
   for person in Person.all {
     expect text.contains("City, {person.title}") == (account.doer == person)
   }
+}
+
+test "plain words read back as the same account" (account: Account) {
+  expect reviewer.account_in(plain(account), account.story, account.year) == account
 }

@@ -17,6 +17,10 @@ pub fn write(findings: [Finding]) -> Text {
 }
 
 fn chapter(finding: Finding) -> Text {
+  // The only account that a chapter tells in full is the one that she believes.
+  claim before inscriptions.plain(told) { told == finding.believed }
+  claim inscriptions.plain called
+
   believed = finding.believed
   sources = tablet_list(finding.witnesses.map(witness => witness.tablet.number))
   belief = "From {sources}, I believe this. {inscriptions.plain(believed)}{remark(finding)}"

@@ -1,6 +1,7 @@
 import ./people { Life }
+import ./reviewer
 import ./samples { inscribed, parade, reporting, retreat, survey }
-import ./tablets { Tablet }
+import ./tablets { Source, Tablet }
 
 fn book(shelf: [Tablet]) -> Text { write(historian.study(shelf)).words().list().join(" ") }
 
@@ -35,3 +36,77 @@ test "impossible dates and numbers are cited" {
 
 expect book([survey]).contains("Nothing ever happened in Ummara.")
 expect book([inscribed(2, parade)]).contains("never caught the court's scribe")
+
+test "she prints what she believes, and not what her first tablet says" {
+  annal = reporting(4, :abroad(:qarn), :annal, Account { ..retreat, count: none })
+  shelf = [inscribed(2, parade), annal]
+  expect reviewer.review(write(historian.study(shelf)), shelf)
+    == [Account { ..retreat, count: 4_000 }]
+}
+
+// A few tellings of two events, so that tablets often meet. The hunt is dated on each side of every
+// line that Belu's epitaph draws, and the figures on each side of both of the survey's limits.
+table Figure | count: Int? {
+  omitted    | none
+  small      | 40
+  all_beasts | 20_000
+  all_people | 60_000
+  too_many   | 60_001
+}
+
+table Name | doer: Person? {
+  omitted  | none
+  mortal   | :belu
+  god      | :oum
+}
+
+table HuntYear | year: people.Year {
+  unborn       | 95
+  newborn      | 96
+  child        | 107
+  grown        | 108
+  dying        | 121
+  dead         | 122
+}
+
+data Telling {
+  is_hunt: Bool,
+  name: Name,
+  outcome: Outcome?,
+  figure: Figure,
+  has_mishap: Bool,
+  source: Source,
+}
+
+test "a reviewer finds no fault in the book, whatever tablets survive" (
+  tellings: List<Telling>,
+  hunt_year: HuntYear,
+  has_survey: Bool,
+  has_epitaph: Bool,
+) {
+  var shelf = List<Tablet>()
+  if has_survey { shelf.push(survey) }
+  for index, told in tellings {
+    account = Account {
+      story: if told.is_hunt { :lion } else { :ford },
+      year: if told.is_hunt { hunt_year.year } else { 103 },
+      doer: told.name.doer,
+      outcome: told.outcome,
+      count: told.figure.count,
+      has_mishap: told.has_mishap,
+    }
+
+    shelf.push(reporting(index + 3, :palace, told.source, account))
+  }
+
+  if has_epitaph {
+    shelf.push(Tablet {
+      number: 2,
+      place: :tomb,
+      writing: :epitaph(:belu, Life { born: 96, died: 121 }),
+    })
+  }
+
+  findings = historian.study(shelf)
+  expect reviewer.review(write(findings), shelf) == findings.map(finding => finding.believed)
+}
