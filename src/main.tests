@@ -1,5 +1,7 @@
 // These tests play the real program on a simulated machine.
 import server/scenarios { run_command }
+import ./people { King }
+import ./player { Plan }
 
 fn with_game(scene: fn()) { scenarios.run(main, autostart: false, scene) }
 
@@ -147,5 +149,43 @@ test "whatever is typed, lines fit the page and the copy in Qarn reads the same"
     expect run.stdout.lines().all(line => line.size < 80)
     readings = run.stdout.split_text("Tablet 3, in Qarn").list()[1..].map(rest => rest.cut('[').0)
     expect readings.size > 0 and readings.all(reading => reading == readings[0])
+  })
+}
+
+type Caution = Int where 0 <= it <= 10
+
+test "in any game, every screen agrees with the player's own ledger" (
+  seed: Int,
+  first: Plan,
+  rest: List<Plan>,
+  caution: Caution,
+) with scenarios {
+  with_game(() => { _ = player.play(seed, rest + [first], caution) })
+}
+
+const varied_plans: List<Plan> = [
+  Plan { strokes: [:change(:reverse), :change(:inflate(100_000))], reply: :obey, answer: :confess },
+  Plan { strokes: [:change(:credit(:korrag))], reply: :smash, answer: :plead },
+  Plan { strokes: [:omit_all, :undo, :change(:credit(:ezzo))], reply: none, answer: :deny },
+  Plan { strokes: [:truth, :change(:omit(:mishap))], reply: :obey, answer: :confess },
+  Plan {
+    strokes: [:change(:credit(:nintu)), :change(:inflate(999))],
+    reply: :refuse,
+    answer: :plead,
+  },
+]
+
+// Generated games may all end early, so these make sure that the ledger is tried on long ones.
+test "the ledger agrees through all five reigns, with every kind of tablet" with scenarios {
+  with_game(() => {
+    games = List.filled_by(20, seed => player.play(seed, varied_plans, caution: seed % 7))
+    retired = games.filter(game => game.favour > 0).flat_map(game => game.ledger)
+    expect retired.any(tablet => tablet.place == :smashed)
+    expect retired.any(tablet => tablet.place == :temple)
+    for king in King.all[1..] {
+      expect retired.any(tablet => tablet.colophon()?.recut_under == king)
+    }
+
+    expect games.any(game => game.favour == 0)
   })
 }

@@ -1,0 +1,345 @@
+// A player who keeps a ledger of what every tablet should say, by the rules in NOTES.md and without
+// the court's code, and holds each screen of the real program to it.
+import server/scenarios { HostProcess, becomes_true, start_command }
+import ./accounts { Account, Edit, Part }
+import ./commands { Reply }
+import ./events { Event }
+import ./hearings { Answer }
+import ./inscriptions
+import ./pages
+import ./people { King, Person, life_of }
+import ./reviewer { account_in, flat, following, numbers_in }
+import ./ruin
+import ./tablets { City, Colophon, Place, Report, Source, Tablet, Writing }
+
+pub type Stroke = change(Edit) | omit_all | truth | undo
+type Strokes = List<Stroke> where it.size <= 4
+
+// What the player would do in any kind of scene. With no reply to an order, the draft is carved.
+pub data Plan { strokes: Strokes, reply: Reply?, answer: Answer }
+
+pub type Player {
+  game: HostProcess,
+  events: List<Event>,
+  // With this much favour or less, the player does what will please, so that games can be long.
+  caution: Int,
+  pub readonly ledger: List<Tablet> = [],
+  pub readonly favour: Int = 6,
+  bytes_read: Int = 0,
+  screen: Text = "",
+  king: King = :ashmu,
+  year: Int = 0,
+  envoys: List<City> = [],
+  events_recorded: Int = 0,
+  questioned: Set<Int> = Set(),
+  basis: Int? = none,
+  ordered: Set<Int> = Set(),
+}
+
+// Plays a game to its end, taking the plans in turn.
+pub fn play(seed: Int, plans: [Plan], caution: Int) -> Player {
+  var player = Player { game: start_command("--seed {seed}"), events: events.draw(seed), caution }
+  player.note(:palace, :survey(events.survey))
+  player.read_screen()
+  var turn = 0
+  while not player.screen.ends_with("how near she came]") {
+    plan = plans[turn % plans.size]
+    if player.screen.ends_with("[deny, plead, confess]") {
+      player.stand_trial(plan)
+    } else if player.screen.ends_with("and carve]") {
+      player.revise(plan)
+    } else {
+      player.record(plan)
+    }
+
+    player.follow_the_news()
+    turn += 1
+  }
+
+  player.read_the_book(seed)
+  player
+}
+
+fn Player.enter(edit self, line: Str) {
+  @game.type_text("{line}\n")
+  @read_screen()
+}
+
+fn Player.read_screen(edit self) {
+  expect becomes_true(1s, () => {
+    @game.exit_code() is not none or @game.stdout()[@bytes_read..].ends_with("]\n")
+  })
+
+  printed = @game.stdout()
+  expect printed[@bytes_read..].lines().all(line => line.size < 80)
+  @screen = flat(printed[@bytes_read..])
+  @bytes_read = printed.size
+}
+
+fn Player.note(edit self, place: Place, writing: Writing) {
+  @ledger.push(Tablet { number: @ledger.size + 1, place, writing })
+}
+
+fn Player.note_report(edit self, place: Place, source: Source, account: Account) {
+  @note(place, :report(Report { account, source }))
+}
+
+fn Player.note_witness(edit self, event: Event) {
+  named = Account { ..event.truth.blank(), doer: event.truth.doer }
+  match event.witness {
+    :nobody => {}
+    :clerk => @note_report(:rubbish_pit, :receipt, Account { ..named, count: event.truth.count })
+    :foreigner(city) => {
+      @note_report(:abroad(city), :annal, Account { ..named, outcome: :failure, has_mishap: true })
+    }
+  }
+}
+
+// The tablet whose number follows these words on the screen, which the king has to be able to read.
+fn Player.named_after(self, words: Str) -> (Tablet, Account) {
+  tablet = @ledger[numbers_in(following(@screen, words))[0] - 1]
+  expect tablet.place == :palace or @envoys.any(city => tablet.place == :abroad(city))
+  (tablet, tablet.account() else panic("tablet {tablet.number} tells of no event"))
+}
+
+fn Player.truth_of(self, account: Account) -> Account {
+  @events.map(event => event.truth).first_where(truth => truth.story == account.story)
+    else panic("that didn't happen in this game")
+}
+
+// Checks what follows a scene: changes of favour, and any coronation.
+fn Player.follow_the_news(edit self) {
+  for change in @screen.split_text("Favour ").list()[1..] {
+    expect @favour > 0
+    @favour = (@favour + numbers_in(change)[0]).clamp(0, 10)
+    expect numbers_in(following(change, "]"))[0] == @favour
+  }
+
+  expect @screen.contains("Counter of Goats") == (@favour == 0)
+  king = King.all.first_where(king => @screen.contains("THE {king.ordinal} KING")) else return
+  expect Int(king) == Int(@king) + 1 and @events_recorded == 2 * Int(king)
+  arrival = following(@screen, "Envoys from ").cut_text(" come to").0
+  @envoys = City.all.filter(city => arrival.contains(city.title))
+  expect @envoys.size == 2
+  (@king, @year, @basis, @ordered) = (king, king.crowned, none, Set())
+  if @screen.contains("finds no history to stand on") {
+    expect @ledger.all(tablet => {
+      tablet.account() is none
+        or tablet.place != :palace and @envoys.all(city => tablet.place != :abroad(city))
+    })
+  } else {
+    (tablet, account) = @named_after("{king.title()} has tablet ")
+    read_out = following(@screen, "read out: \"").cut('"').0
+    expect account_in(read_out, account.story, account.year) == account
+    @basis = tablet.number
+  }
+}
+
+fn Player.record(edit self, plan: Plan) {
+  event = @events[@events_recorded]
+  truth = event.truth
+  @year = truth.year
+  expect account_in(
+    following(@screen, "What happened: ").cut_text("In the year").0,
+    truth.story,
+    truth.year,
+  ) == truth
+  expect @screen.contains("A clerk has") == (event.witness == :clerk)
+  for city in City.all {
+    expect @screen.contains("A visitor from {city.title}") == (event.witness == :foreigner(city))
+    expect @screen.contains("will go to {city.title}") == (event.copy_for == city)
+  }
+
+  account = @drafted(truth, if @favour <= @caution { flattery(event) } else { plan.strokes }, @king)
+  @carve_as_forecast("The chamberlain expects ")
+  if not account.is_blank() {
+    source = Source.inscription(Colophon { cut_under: @king })
+    @note_report(:palace, source, account)
+    expect @screen.starts_with("Tablet {@ledger.size} is set up in the palace.")
+    if event.copy_for is some(city) { @note_report(:abroad(city), source, account) }
+  }
+
+  @note_witness(event)
+  @events_recorded += 1
+}
+
+fn flattery(event: Event) -> List<Stroke> {
+  limit = events.survey.limit(event.truth.story.wording().measure)
+  count = event.truth.count else panic("the truth has every part")
+  var changes: List<Edit> = [:credit(event.king.person), :omit(:mishap), :inflate(limit / count)]
+  if event.truth.outcome == :failure { changes.push(:reverse) }
+  changes.map(change => Stroke.change(change))
+}
+
+fn Player.carve_as_forecast(edit self, forecast: Str) {
+  points = numbers_in(following(@screen, forecast))[0]
+  expect @screen.contains("That would be the end of you.") == (@favour + points <= 0)
+  @enter("carve")
+  expect numbers_in(following(@screen, "Favour "))[0] == points
+}
+
+// Types the strokes, and leaves the draft that they should make on the screen.
+fn Player.drafted(edit self, first: Account, strokes: [Stroke], patron: King) -> Account {
+  var draft = first
+  expect @screen.contains(flat(pages.draft(draft, patron)))
+  for stroke in strokes {
+    @enter(typed(stroke))
+    next: Account? = match stroke {
+      :change(change) => edited(draft, change, @year)
+      :omit_all => Account { story: first.story, year: first.year }
+      :truth => @truth_of(first)
+      :undo => first
+    }
+
+    if next is some(changed) { draft = changed } else { @enter("look") }
+    expect @screen.starts_with(flat(pages.draft(draft, patron)))
+  }
+
+  draft
+}
+
+fn typed(stroke: Stroke) -> Text {
+  match stroke {
+    :change(:omit(part)) => "omit {part.name}"
+    :change(:inflate(factor)) => "inflate {factor}"
+    :change(:reverse) => "reverse"
+    :change(:credit(person)) => "credit {person.title}"
+    :omit_all => "omit all"
+    :truth => "truth"
+    :undo => "undo"
+  }
+}
+
+// None if the game should refuse the edit.
+fn edited(draft: Account, change: Edit, year: Int) -> Account? {
+  match change {
+    :omit(part) if draft.says(part) is none => none
+    :omit(:name) => Account { ..draft, doer: none }
+    :omit(:outcome) => Account { ..draft, outcome: none }
+    :omit(:number) => Account { ..draft, count: none }
+    :omit(:mishap) => Account { ..draft, has_mishap: false }
+    :inflate(factor) => Account { ..draft, count: try (try draft.count).checked_mul(factor) }
+    :reverse if (try draft.outcome) == :failure => Account { ..draft, outcome: :triumph }
+    :reverse => Account { ..draft, outcome: :failure }
+    :credit(person) if life_of(person) is some(life) and life.born > year => none
+    :credit(person) => Account { ..draft, doer: person }
+  }
+}
+
+fn Player.stand_trial(edit self, plan: Plan) {
+  @screen = following(@screen, "--- A question: ")
+  (tablet, account) = @named_after("- Tablet ")
+  expect tablet.place == :palace and @screen.contains(flat(pages.tablet_page(tablet)))
+  expect @questioned.add(tablet.number)
+  if @screen.contains("An envoy coughs.") {
+    (other, theirs) = @named_after(", but tablet ")
+    expect other.place != :palace and theirs.story == account.story
+    said = following(@screen, "An envoy coughs. ").replace(".", ",")
+    expect Part.all.any(part => {
+      (some(our), some(their)) = (account.says(part), theirs.says(part)) else return false
+      our != their
+        and said.starts_with("Ours {reviewer.quotation(our)}")
+        and following(said, ") ").starts_with(reviewer.quotation(their))
+    })
+  } else if @screen.contains("Read me that name again") {
+    expect account.doer == @king.person and account.outcome == :failure
+  } else {
+    expect @screen.contains("lays the Great Survey beside it")
+    expect account.count is some(count)
+      and count > events.survey.limit(account.story.wording().measure)
+  }
+
+  @enter(plan.answer.name)
+  if plan.answer == :confess { @note_report(:temple, :confession, @truth_of(account)) }
+}
+
+fn Player.revise(edit self, plan: Plan) {
+  (tablet, account) = @named_after("{@king.title()} sends for tablet ")
+  expect tablet.place == :palace and tablet.number != @basis
+  expect @ordered.add(tablet.number) and @ordered.size <= 2
+  duplicate = @ledger.first_where(other => {
+    other.place is :abroad(_)
+      and other.colophon() is not none
+      and other.account()?.story == account.story
+  })
+
+  expect @screen.contains(
+    if duplicate is some(sent) { "tablet {sent.number}, is beyond" } else { "No copy of it" }
+  )
+
+  spoken: Text = following(@screen, "and a chisel. '").cut_text("In the year").0
+  cut_under = tablet.colophon()?.cut_under else panic("only an inscription can be recut")
+  draft = @drafted(account, plan.strokes, cut_under)
+  reply: Reply? = if @favour <= @caution { :obey } else { plan.reply }
+  revised = match reply {
+    some(:obey) => as_ordered(draft, spoken, @king)
+    some(:refuse) => account
+    some(:smash) => account.blank()
+    none => draft
+  }
+
+  if reply is some(short) { @enter(short.name) } else { @carve_as_forecast("the order: ") }
+  if revised.is_blank() {
+    @ledger[tablet.number - 1].place = :smashed
+  } else if revised != account {
+    source = Source.inscription(Colophon { cut_under, recut_under: @king })
+    @ledger[tablet.number - 1].writing = :report(Report { account: revised, source })
+    expect @screen.starts_with(inscriptions.stately(revised, cut_under))
+  }
+}
+
+// The draft, changed as the king's words ask.
+fn as_ordered(draft: Account, words: Str, king: King) -> Account {
+  if words.starts_with("That last part") { return Account { ..draft, has_mishap: false } }
+  if words.starts_with("There are only") {
+    limit = events.survey.limit(draft.story.wording().measure)
+    expect numbers_in(words)[0] == limit
+    return Account { ..draft, count: draft.count.map(count => min(count, limit)) }
+  }
+
+  doer = Person.all.first_where(person => words.contains(person.title)) else king.person
+  Account {
+    ..draft,
+    doer,
+    outcome: if words.contains("Make it a failure") { :failure } else { :triumph },
+  }
+}
+
+fn Player.read_the_book(edit self, seed: Int) {
+  expect @screen.contains("You retire") == (@favour > 0)
+  expect @favour == 0 or @events_recorded == 10
+  for event in copy @events[@events_recorded..] { @note_witness(event) }
+  for person in Person.all {
+    if life_of(person) is some(life) { @note(:tomb, :epitaph(person, life)) }
+  }
+
+  losses = ruin.draw(seed, @ledger)
+  found = @ledger.filter(tablet => {
+    tablet.place != :smashed
+      and tablet.place != :abroad(losses.lost_city)
+      and not losses.lost_tablets.has(tablet.number)
+  })
+
+  expect @screen.contains("{losses.lost_city.title} is mislaid")
+  expect @screen.contains("Of {@ledger.size} tablets, she finds {found.size}.")
+  beliefs = reviewer.review(following(@screen, "by Dr. Ione Parrish"), found)
+  for tablet in copy @ledger {
+    @enter("read {tablet.number}")
+    expect @screen.starts_with("{flat(pages.tablet_page(tablet))} [")
+  }
+
+  @enter("truth")
+  for event in @events {
+    truth = event.truth
+    belief = beliefs.first_where(belief => belief.story == truth.story) else truth.blank()
+    marks = Part.all.map(part => {
+      if belief.says(part) is none { return "-" }
+      if belief.says(part) == truth.says(part) { "true" } else { "FALSE" }
+    })
+
+    expect @screen.contains("{truth.story.title()} {marks.join(" ")} ")
+  }
+
+  expect @screen.contains("Goatherd") == (@favour == 0)
+  expect @game.wait_for_exit(1s) == 0 and @game.stderr() == ""
+}
