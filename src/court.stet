@@ -172,20 +172,12 @@ pub fn Court.answer(edit self, hearing: Hearing, answer: Answer, truth: Account)
 // Answers an order with a new account for its tablet. A blank one smashes the tablet, and an
 // unchanged one leaves it without a mark.
 pub fn Court.revise(edit self, order: Order, revised: Account) -> Response {
-  proved require can_carry_out(self, order)
-  claim succeeds
+  proved require is_up_to_date(order, self)
+  claim if order.tablet.place == :palace { succeeds } else { @archive == old @archive }
   claim changes_only(order.tablet.number, old @archive.tablets, @archive.tablets)
-  claim @archive.get(order.tablet.number) is some(now)
-    and if revised.is_blank() {
-      now.place == :smashed
-    } else if revised == order.account {
-      now == order.tablet
-    } else {
-      now.place == :palace
-        and now.account() == revised
-        and now.colophon()
-          == Colophon { cut_under: order.colophon.cut_under, recut_under: order.king }
-    }
+  claim if succeeds {
+    @archive.get(order.tablet.number) is some(now) and shows_revision(now, order, revised)
+  }
 
   number = order.tablet.number
   if revised.is_blank() {
@@ -200,9 +192,17 @@ pub fn Court.revise(edit self, order: Order, revised: Account) -> Response {
   response
 }
 
-// The order's tablet is still in the palace, and still says what the king read on it.
-pub spec fn can_carry_out(court: Court, order: Order) -> Bool {
+// The order's tablet still says what the king read on it.
+pub spec fn is_up_to_date(order: Order, court: Court) -> Bool {
   court.archive.get(order.tablet.number) == order.tablet and orders.quotes_its_tablet(order)
+}
+
+spec fn shows_revision(now: Tablet, order: Order, revised: Account) -> Bool {
+  if revised.is_blank() { return now.place == :smashed }
+  if revised == order.account { return now == order.tablet }
+  now.place == :palace
+    and now.account() == revised
+    and now.colophon() == Colophon { cut_under: order.colophon.cut_under, recut_under: order.king }
 }
 
 // Lets the age run out. Witnesses write down any events that the scribe didn't stay for, and

@@ -87,6 +87,7 @@ pub fn issue(king: King, shelf: [Tablet], basis: Tablet?) -> List<Order> {
 // doesn't yet say. An audit holds it to the limit in the shelf's survey.
 pub spec fn rests_on(order: Order, shelf: [Tablet]) -> Bool {
   shelf.has(order.tablet)
+    and order.tablet.place == :palace
     and quotes_its_tablet(order)
     and not meets(order.account, order.demand)
     and if order.demand is :reduce_to(limit) {
@@ -95,9 +96,7 @@ pub spec fn rests_on(order: Order, shelf: [Tablet]) -> Bool {
 }
 
 pub spec fn quotes_its_tablet(order: Order) -> Bool {
-  order.tablet.place == :palace
-    and order.tablet.account() == order.account
-    and order.tablet.colophon() == order.colophon
+  order.tablet.account() == order.account and order.tablet.colophon() == order.colophon
 }
 
 spec fn meets(account: Account, demand: Demand) -> Bool {

@@ -3,7 +3,7 @@ import io
 import ./accounts { Account }
 import ./archive { changes_only, keeps_what_left }
 import ./commands { Command, DeskCommand, Query }
-import ./court { Court, can_carry_out }
+import ./court { Court, is_up_to_date }
 import ./events { Event }
 import ./hearings { Answer, Hearing }
 import ./inscriptions
@@ -173,7 +173,8 @@ fn Session.record(edit self, event: Event) {
 }
 
 fn Session.revise(edit self, order: Order) {
-  proved require can_carry_out(@court, order)
+  proved require is_up_to_date(order, @court) and order.tablet.place == :palace
+  claim Court.revise never failed
   claim changes_only(order.tablet.number, old @court.archive.tablets, @court.archive.tablets)
   claim before Court.revise(_, given, revised) {
     given == order and last Session.compose returned chosen and revised == chosen
