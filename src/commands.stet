@@ -77,5 +77,6 @@ test "a mistake says what was wrong" {
   ) fails :bad_factor
   expect parse(each("omit", "omit king")) fails :bad_part
   expect parse(each("credit", "credit me")) fails :bad_person
+  expect parse(each("read", "read two")) fails :bad_tablet
   expect parse("carve it") fails :unknown
 }

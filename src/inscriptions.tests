@@ -21,6 +21,9 @@ test "plain words say only what's left in" {
 test "an inscription has each part that was kept, and no other" (account: Account, king: King) {
   text = stately(account, king)
   wording = account.story.wording()
+  expect text.starts_with("In the year {account.year} of the City, ")
+  expect text.contains("Thus says King {king.title()}.")
+  expect text.contains("the wise do not ask") == (account.outcome is none)
   expect text.contains(wording.triumph) == (account.outcome == :triumph)
   expect text.contains(wording.failure) == (account.outcome == :failure)
   expect text.contains(wording.mishap) == account.has_mishap
