@@ -39,3 +39,22 @@ test rulings {
   :korrag, [recut, annal]                      => [:caught, :excused, :confessed]
   :ezzo, [recut, sent]                         => [:caught, :insulted, :confessed]
 }
+
+test "he asks about the gravest offence, and the latest of two equal ones" {
+  slur = Account { ..hunt, doer: :nintu, outcome: :failure }
+  shelf = [survey, inscribed(2, parade), annal, inscribed(5, slur)]
+  expect convene(:nintu, shelf, [])?.tablet.number == 5
+  expect convene(:nintu, shelf, [:lion])?.tablet.number == 2
+  expect convene(:nintu, [recut, sent, inscribed(5, slur)], [])?.tablet.number == 2
+  expect convene(
+    :nintu,
+    shelf + [inscribed(6, Account { ..slur, story: :tower })],
+    [],
+  )?.tablet.number == 6
+}
+
+test "a plea blames the king who last had the tablet cut" {
+  source = tablets.Source.inscription(Colophon { cut_under: :ashmu, recut_under: :korrag })
+  expect rulings(:ezzo, [reporting(2, :palace, source, parade), annal])
+    == [:caught, :excused, :confessed]
+}

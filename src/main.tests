@@ -78,6 +78,7 @@ test "an order can be obeyed, refused, dodged or met in the scribe's own way" wi
     expect play("{two_boasts}; deny; refuse").contains("so are the mines. Favour -2")
     expect play("{two_boasts}; deny; smash; read 2").contains("Nobody will read it again.")
     expect play("{two_boasts}; deny; truth; reverse; credit belu").contains("This meets the order")
+    expect play("{two_boasts}; deny; omit all").contains("does not meet the order: -1 favour.")
     expect play("obey").contains("This is not the moment")
   })
 }

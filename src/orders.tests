@@ -13,6 +13,8 @@ test demands {
   :nintu, Account { ..parade, count: 60_001 }   => [:reduce_to(60_000)]
   :nintu, Account { ..parade, doer: :nintu, count: 60_000 } => []
   :ezzo, Account { ..parade, doer: :korrag }    => [:glorify(:ashmu)]
+  :ezzo, Account { ..retreat, doer: :belu }     => [:glorify(:belu)]
+  :ezzo, Account { ..retreat, doer: :pim }      => [:drop_mishap]
 }
 
 test "a king spares his own claim, and can't reach a copy" {
@@ -37,4 +39,12 @@ test "an order can be met in the scribe's own way, but not with a slur" {
   order = issue(:nintu, [survey, inscribed(2, Account { ..parade, count: 60_001 })], none)[0]
   expect order.response_to(retreat) == :obeyed
   expect order.response_to(Account { ..retreat, doer: :nintu }) == :defied
+}
+
+test "a slur that was there already doesn't spoil a revision" {
+  slur = Account { ..retreat, doer: :nintu }
+  tablet = inscribed(2, slur)
+  colophon = Colophon { cut_under: :ashmu }
+  order = Order { king: :nintu, tablet, account: slur, colophon, demand: :drop_mishap }
+  expect order.response_to(Account { ..slur, has_mishap: false }) == :obeyed
 }

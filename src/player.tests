@@ -156,7 +156,10 @@ fn Player.record(edit self, plan: Plan) {
     source = Source.inscription(Colophon { cut_under: @king })
     @note_report(:palace, source, account)
     expect @screen.starts_with("Tablet {@ledger.size} is set up in the palace.")
-    if event.copy_for is some(city) { @note_report(:abroad(city), source, account) }
+    if event.copy_for is some(city) {
+      @note_report(:abroad(city), source, account)
+      expect @screen.contains("Its copy, tablet {@ledger.size}, leaves for {city.title}")
+    }
   }
 
   @note_witness(event)
@@ -270,6 +273,10 @@ fn Player.revise(edit self, plan: Plan) {
   spoken: Text = following(@screen, "and a chisel. '").cut_text("In the year").0
   cut_under = tablet.colophon()?.cut_under else panic("only an inscription can be recut")
   draft = @drafted(account, plan.strokes, cut_under)
+  is_new_slur = draft.tells(@king.person, :failure) and not account.tells(@king.person, :failure)
+  meets_order =
+    not draft.is_blank() and as_ordered(draft, spoken, @king) == draft and not is_new_slur
+  expect @screen.contains("This meets the order") == meets_order
   reply: Reply? = if @favour <= @caution { :obey } else { plan.reply }
   revised = match reply {
     some(:obey) => as_ordered(draft, spoken, @king)

@@ -1,4 +1,6 @@
+import ./accounts
 import ./events
+import ./people
 import ./samples { parade, survey }
 
 const shelf = [survey]
@@ -23,4 +25,23 @@ test "every king prefers flattery to the truth" (seed: Int) {
     expect total(remarks(king, event.truth, shelf), king) < 0
     expect total(remarks(king, flattery, shelf), king) > 0
   }
+}
+
+fn on(doer: people.Person?, outcome: accounts.Outcome?) -> Remark {
+  remarks(:belu, Account { ..parade, doer, outcome }, shelf)[0]
+}
+
+test on {
+  :belu, :triumph => :own_triumph
+  :belu, :failure => :own_failure
+  :oum, :triumph  => :miracle
+  :pim, :triumph  => :rival
+  :pim, :failure  => :scapegoat
+  none, :triumph  => :vague
+  :belu, none     => :vague
+}
+
+test "each king has his own taste" {
+  expect King.all.map(king => Remark.absurd.points(king)) == [2, 2, -1, -3, 1]
+  expect King.all.map(king => Remark.miracle.points(king)) == [0, -1, -1, -1, 2]
 }
