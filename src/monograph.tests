@@ -1,7 +1,7 @@
 import ./people { Life }
 import ./reviewer
 import ./samples { inscribed, parade, reporting, retreat, survey }
-import ./tablets { Source, Tablet }
+import ./tablets { Colophon, Source, Tablet }
 
 fn book(shelf: [Tablet]) -> Text { write(historian.study(shelf)).words().list().join(" ") }
 
@@ -109,4 +109,41 @@ test "a reviewer finds no fault in the book, whatever tablets survive" (
 
   findings = historian.study(shelf)
   expect reviewer.review(write(findings), shelf) == findings.map(finding => finding.believed)
+}
+
+fn reason(rejected: Source, preferred: Source, has_mishap: Bool) -> Text {
+  shelf = [
+    reporting(2, :palace, rejected, parade),
+    reporting(3, :palace, preferred, Account { ..parade, doer: :pim, has_mishap }),
+  ]
+
+  reviewer.following(book(shelf), "names Pim, and ").cut('.').0
+}
+
+const official = Source.inscription(Colophon { cut_under: :ashmu })
+const recut = Source.inscription(Colophon { cut_under: :ashmu, recut_under: :belu })
+
+test reason {
+  recut, official, false       => "I know a chisel mark when I see one"
+  official, :receipt, false    => "that was not written to impress anyone"
+  official, :confession, false => "that was not written to impress anyone"
+  official, :annal, false      => "foreigners had no king of Ummara to please"
+  :annal, official, true       => "a scribe who admits the mishap has earned my trust"
+}
+
+test "she says that the sources agree only if they do" {
+  sent = inscribed(3, parade, :abroad(:tesh))
+  expect book([inscribed(2, parade), sent]).contains("The sources agree.")
+  expect not book([inscribed(2, retreat), sent]).contains("The sources agree.")
+}
+
+test "her conclusion follows her beliefs, and blames the scribe only for inscriptions" {
+  receipt = reporting(3, :rubbish_pit, :receipt, Account { ..parade.blank(), doer: :pim })
+  caught = book([inscribed(2, parade), receipt])
+  expect caught.contains("The great figure of the age was Pim")
+  expect caught.contains("I catch the court's scribe out on 1 event of 1.")
+
+  annal = reporting(3, :abroad(:qarn), :annal, retreat)
+  believed = book([inscribed(2, Account { ..parade, has_mishap: true }), annal])
+  expect believed.contains("I reject the failure") and believed.contains("never caught")
 }

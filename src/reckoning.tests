@@ -15,3 +15,15 @@ test "the epithet follows what she came to believe" {
   expect write(truths, lies, false).contains("Scribe to Five Kings, and FATHER OF LIES")
   expect write(truths, [], true).contains("Goatherd, and THE GREAT SILENCE")
 }
+
+test epithet {
+  32, 8, 0  => :historian
+  31, 9, 0  => :muddler
+  24, 16, 0 => :liar
+  25, 15, 0 => :muddler
+  4, 16, 20 => :liar
+  5, 15, 20 => :eraser
+  21, 0, 19 => :muddler
+}
+
+expect write([retreat], [believing(parade)], false).contains("1 right, 2 wrong and 1 missing")
