@@ -108,6 +108,15 @@ test "her sources can be read, and the truth ends the game" with scenarios {
   })
 }
 
+test "she doesn't cite a confession, and then deny having a line of the scribe's" with scenarios {
+  with_game(() => {
+    silence = "; omit all; carve".repeat(4)
+    printed = play("reverse; omit mishap; carve; omit all; carve; confess{silence}", seed: 42)
+    expect printed.contains("All that I have of the court's scribe is an apology.")
+    expect not printed.contains("I have not found a line")
+  })
+}
+
 table Move | typed: Str {
   carve    | "carve"
   flatter  | "omit mishap; credit oum; carve"

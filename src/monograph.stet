@@ -137,6 +137,14 @@ fn on_scribe(findings: [Finding]) -> Text {
   })
 
   if inscribed == 0 {
+    has_confession = findings.any(finding => {
+      finding.witnesses.any(witness => witness.tablet.report()?.source == :confession)
+    })
+
+    if has_confession {
+      return "All that I have of the court's scribe is an apology."
+    }
+
     return "Of the court's scribe, if it had one, I have not found a line."
   }
 

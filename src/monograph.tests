@@ -35,6 +35,7 @@ test "impossible dates and numbers are cited" {
 }
 
 expect book([survey]).contains("Nothing ever happened in Ummara.")
+expect book([reporting(2, :rubbish_pit, :receipt, retreat)]).contains("I have not found a line")
 expect book([inscribed(2, parade)]).contains("never caught the court's scribe")
 
 test "she prints what she believes, and not what her first tablet says" {
