@@ -26,20 +26,60 @@ you can spare on getting the truth to the historian, on lies that she will swall
 
 ## What's proved
 
+These are about the tablets and findings that the game holds, and stop short of the words on the
+screen.
+
+**Tablets**
 - A tablet that is outside the palace never changes, whatever is typed.
-- A new king's claim, question and orders come only from tablets in the palace or in an envoy's
-  hands, and from which matters you have already answered for. Orders name only palace tablets.
-- The historian's findings come only from tablets that were not smashed, lost, or in the lost city.
+- Omitting, inflating, reversing or crediting changes that one part of a draft, and no other.
+  `obey` changes only the parts that the order is about.
+- A new tablet, and its copy if one is due, say what the draft said when you carved it.
+- A recut tablet says what you chose, keeps its first king, and records who had it recut. `refuse`
+  leaves it as it was, and a revision neither makes nor changes any other tablet.
+- A confession swears to what really happened in the event that you were asked about.
+
+**Kings**
+- A new king's claim, question and orders come only from tablets in the palace or in the hands of
+  that coronation's envoys, and from which matters you have already answered for. He judges a new
+  inscription with the palace's tablets alone.
+- The words that he acts on are those tablets' words, and they bear out his pretext or his charge.
+  A discrepancy that he raises is real: both tablets tell of one event, and differ on that part.
+- He never asks about a matter that you have answered for. If a tablet that he can read contradicts
+  a palace inscription on any other matter, he does ask a question, though perhaps a graver one.
+- He gives at most two orders, for different palace tablets, and never for the tablet on which his
+  claim rests. Each asks for something that its tablet doesn't yet say, and an audit quotes the
+  survey's limit.
+
+**The historian**
+- Her findings come only from tablets that were not smashed, lost in this game's excavation, or in
+  the lost city. The survey and every confession survive.
 - For every claim that she rejects, she cites a surviving tablet that tells the same event
   differently, an epitaph whose dates rule the person out, or the survey that rules the number out.
+- When she cites a conflicting tablet, she believes it on that point, and it ranks at least as high
+  as the rejected one in the order that `help` gives.
 - She either believes or openly rejects every claim on a surviving account. She believes nothing
   that no tablet says, and nothing that her epitaphs or survey rule out.
-- Omitting, inflating, reversing or crediting changes that one part of a draft, and no other.
+- The book is written from those findings, and the account that is put into words for each chapter
+  is her belief.
+
+The compiler also checks that neither her findings, her book nor a king's decisions at his
+coronation can look up anyone's real dates.
 
 ## What's only tested
 
-- The words on the screen: that an inscription says what its draft does, and that the printed book
-  names the source of each rejection.
-- Which of two conflicting tablets she prefers, and which tablets a king picks out.
-- Favour, the kings' reactions to new inscriptions and to your answers, reading commands, and the
-  final score.
+Whole games are played through the real program by a player who keeps a separate ledger of the
+tablets (src/player.tests), and a reviewer checks each printed book against the survivors
+(src/reviewer.tests). Those and smaller tests cover:
+
+- The words on the screen: that a tablet's page says what is on it, that kings quote it rightly, and
+  that the printed book gives her beliefs and the evidence for each rejection.
+- Reading commands, and that the draft on show is the result of the edits that were typed.
+- What witnesses and epitaphs say, and how often tablets are lost.
+- Which tablets a king picks out, that he gives any orders at all, and that the other tablet in a
+  discrepancy is an envoy's.
+- Which of two equally trusted tablets she prefers, her stated reasons, and her conclusion.
+- Favour, the kings' reactions to new inscriptions and to your answers, and the final score.
+- Which of the survey's limits goes with which story. The proofs share that table with the game.
+
+The game isn't proved never to crash. It checks a few of its own assumptions at run time, such as
+that every tablet's story is one of this game's events, and stops if one is false.
