@@ -132,6 +132,7 @@ pub fn Court.crown(edit self, king: King, envoys: [City]) -> Coronation {
     order.king == king and orders.rests_on(order, shelf) and order.tablet != result.basis?.tablet
   }
 
+  claim result.hearing is not none or hearings.has_no_open_dispute(shelf, @answered_for)
   claim result.orders.size <= 2
   claim result.orders.size < 2 or result.orders[0].tablet != result.orders[1].tablet
   claim @archive == old @archive

@@ -31,11 +31,7 @@ pub fn convene(king: King, shelf: [Tablet], closed: [Story]) -> Hearing? {
   }
 
   // He doesn't let a contradiction pass without any question.
-  claim every tablet in shelf {
-    if tablet.account() is some(account) and not closed.has(account.story) {
-      if is_contradicted(tablet, shelf) { result is not none }
-    }
-  }
+  claim result is not none or has_no_open_dispute(shelf, closed)
 
   var gravest: Hearing? = none
   for tablet in shelf {
@@ -73,6 +69,14 @@ spec fn is_real(other: Discrepancy, account: Account, shelf: [Tablet]) -> Bool {
   shelf.has(other.tablet)
     and other.tablet.account() == other.account
     and differ_on(account, other.account, other.part)
+}
+
+pub spec fn has_no_open_dispute(shelf: [Tablet], closed: [Story]) -> Bool {
+  every tablet in shelf {
+    if tablet.account() is some(account) and is_contradicted(tablet, shelf) {
+      closed.has(account.story)
+    }
+  }
 }
 
 // It's an inscription in the palace, and some tablet on the shelf tells its story differently.

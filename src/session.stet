@@ -97,6 +97,12 @@ fn Session.crown(edit self, king: King) {
       and any narration.arrival(announced) returned _ { announced == heard }
   }
 
+  claim if succeeds {
+    any Court.crown(_, _, _) returned coronation {
+      coronation.hearing is none or Session.stand_trial called
+    }
+  }
+
   envoys = events.envoys(@seed, king)
   say(narration.arrival(envoys))
   coronation = @court.crown(king, envoys)
@@ -122,6 +128,8 @@ fn Session.stand_trial(edit self, hearing: Hearing) {
       and sworn.story == hearing.account.story
       and any event in old @events { event.truth == sworn }
   }
+
+  claim if succeeds { Court.answer called }
 
   story = hearing.account.story
   Console.print(pages.heading("A question: {story.title()}"))
@@ -159,6 +167,8 @@ fn Session.record(edit self, event: Event) {
     recorded == event and last Session.compose returned chosen and account == chosen
   }
 
+  claim if succeeds { Court.record called }
+
   truth = event.truth
   @year = truth.year
   Console.print(pages.heading("Year {truth.year}: {truth.story.title()}"))
@@ -175,6 +185,7 @@ fn Session.record(edit self, event: Event) {
 fn Session.revise(edit self, order: Order) {
   proved require is_up_to_date(order, @court) and order.tablet.place == :palace
   claim Court.revise never failed
+  claim if succeeds { Court.revise called }
   claim changes_only(order.tablet.number, old @court.archive.tablets, @court.archive.tablets)
   claim before Court.revise(_, given, revised) {
     given == order and last Session.compose returned chosen and revised == chosen
