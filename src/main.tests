@@ -117,6 +117,20 @@ test "she doesn't cite a confession, and then deny having a line of the scribe's
   })
 }
 
+test "of two absurd tablets, the earlier is the copy, and not the one that was recut"
+    with scenarios {
+  with_game(() => {
+    boasts = "reverse; inflate 10000; omit mishap; carve; credit ashmu; inflate 100000; omit mishap"
+    printed = play("{boasts}; carve; obey; carve; carve; confess; obey; obey; carve", seed: 4)
+    expect printed.contains(
+      [
+        "I reject the failure on tablet 2: tablet 3 (a copy in Ilvany) calls it a triumph, and of two",
+        "fantasies I take the earlier.",
+      ].join(" ")
+    )
+  })
+}
+
 table Move | typed: Str {
   carve    | "carve"
   flatter  | "omit mishap; credit oum; carve"
