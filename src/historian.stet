@@ -4,7 +4,7 @@ import ./people
 import ./standards {
   believes_nothing_impossible, believes_only_tablets, cites_for_every_rejection,
   drops_nothing_in_silence, is_credible, is_possible, is_sound, proves_impossible,
-  sides_with_the_better_tablet, testifies, worth,
+  sides_with_the_better_tablet, takes_a_recutting_only_on_merit, testifies, worth,
 }
 import ./tablets { Report, Tablet }
 
@@ -70,6 +70,7 @@ fn investigate(shelf: [Tablet], topic: Account) -> Finding {
   claim believes_only_tablets(shelf, result)
   claim believes_nothing_impossible(shelf, result)
   claim sides_with_the_better_tablet(shelf, result)
+  claim takes_a_recutting_only_on_merit(shelf, result)
 
   witnesses = witnesses_to(shelf, topic)
   believed = Account {

@@ -10,6 +10,7 @@ pub spec fn is_sound(shelf: [Tablet], finding: Finding) -> Bool {
     and believes_only_tablets(shelf, finding)
     and believes_nothing_impossible(shelf, finding)
     and sides_with_the_better_tablet(shelf, finding)
+    and takes_a_recutting_only_on_merit(shelf, finding)
 }
 
 pub spec fn cites_for_every_rejection(shelf: [Tablet], finding: Finding) -> Bool {
@@ -66,6 +67,22 @@ pub spec fn sides_with_the_better_tablet(shelf: [Tablet], finding: Finding) -> B
         and worth(shelf, rejection.objection.source) >= worth(shelf, rejection.witness.tablet)
     }
   }
+}
+
+// A recut tablet's words are later than those of any tablet that was left alone, so it never wins a
+// tie with one.
+pub spec fn takes_a_recutting_only_on_merit(shelf: [Tablet], finding: Finding) -> Bool {
+  every rejection in finding.rejections {
+    cited = rejection.objection.source
+    rejected = rejection.witness.tablet
+    if shows_chisel_marks(cited) and not shows_chisel_marks(rejected) {
+      worth(shelf, cited) > worth(shelf, rejected)
+    }
+  }
+}
+
+pub spec fn shows_chisel_marks(tablet: Tablet) -> Bool {
+  tablet.colophon() is some(colophon) and colophon.recut_under is not none
 }
 
 // The order of trust that `help` gives the player. The higher, the more trusted.
