@@ -38,6 +38,8 @@
   survey and any confessions always survive.
 - To the historian, silence contradicts nothing, and a deed is impossible before the age of 12 or
   after the year of death. She knows dates and limits only from the tablets that she has.
+- Of two tablets that she trusts alike, she takes the one with the earlier words, so a copy comes
+  before its recut original.
 - The epithet counts her beliefs about forty facts: 32 or more right, else 16 or more wrong, else 20
   or more missing, else a muddle. A false belief counts even if a foreigner started it.
 - The end of the input is the same as `quit`, and exits with 0.

@@ -56,7 +56,8 @@ screen.
 - For every claim that she rejects, she cites a surviving tablet that tells the same event
   differently, an epitaph whose dates rule the person out, or the survey that rules the number out.
 - When she cites a conflicting tablet, she believes it on that point, and it ranks at least as high
-  as the rejected one in the order that `help` gives.
+  as the rejected one in the order that `help` gives. A recut tablet never wins a tie with one that
+  wasn't recut.
 - She either believes or openly rejects every claim on a surviving account. She believes nothing
   that no tablet says, and nothing that her epitaphs or survey rule out.
 - The book is written from those findings, and the account that is put into words for each chapter
@@ -77,7 +78,7 @@ tablets (src/player.tests), and a reviewer checks each printed book against the 
 - What witnesses and epitaphs say, and how often tablets are lost.
 - Which tablets a king picks out, that he gives any orders at all, and that the other tablet in a
   discrepancy is an envoy's.
-- Which of two equally trusted tablets she prefers, her stated reasons, and her conclusion.
+- How she breaks any other tie, her stated reasons, and her conclusion.
 - Favour, the kings' reactions to new inscriptions and to your answers, and the final score.
 - Which of the survey's limits goes with which story. The proofs share that table with the game.
 

@@ -117,7 +117,11 @@ fn trust_in(shelf: [Tablet], report: Report) -> Trust {
   }
 }
 
-// The most trusted witness that says something possible about this part. The first wins a tie.
+// The higher, the better. Of two that she trusts alike, one that wasn't recut has the earlier
+// words.
+fn Witness.rank(self) -> (Int, Bool) { (Int(@trust), @tablet.colophon()?.recut_under is none) }
+
+// The best witness that says something possible about this part. The first wins a tie.
 fn best_witness(shelf: [Tablet], witnesses: [Witness], part: Part) -> Witness? {
   claim if result is some(best) {
     witnesses.has(best) and is_credible(shelf, best.account, part)
@@ -127,7 +131,7 @@ fn best_witness(shelf: [Tablet], witnesses: [Witness], part: Part) -> Witness? {
 
   claim every witness in witnesses {
     if is_credible(shelf, witness.account, part) {
-      result is some(best) and Int(best.trust) >= Int(witness.trust)
+      result is some(best) and best.rank() >= witness.rank()
     }
   }
 
@@ -135,7 +139,7 @@ fn best_witness(shelf: [Tablet], witnesses: [Witness], part: Part) -> Witness? {
   for witness in witnesses {
     if witness.account.says(part) is none { continue }
     if impossibility(shelf, witness.account, part) is not none { continue }
-    if not (best is some(other) and Int(other.trust) >= Int(witness.trust)) { best = witness }
+    if not (best is some(other) and other.rank() >= witness.rank()) { best = witness }
   }
 
   best
