@@ -83,6 +83,14 @@ test "an order can be obeyed, refused, dodged or met in the scribe's own way" wi
   })
 }
 
+test "a tablet that's recut against an order isn't said to have been left alone" with scenarios {
+  with_game(() => {
+    printed = play("{two_boasts}; deny; credit pim; carve; read 2")
+    expect printed.contains("a recut inscription: In the year 103 of the City, Pim the Cook")
+    expect printed.contains("Favour -2") and not printed.contains("the clay is very hard")
+  })
+}
+
 test "the heir asks about a tablet that an envoy contradicts" with scenarios {
   with_game(() => {
     asked = "Ours calls it a triumph, but tablet 4 (a foreign annal in Tesh) calls it a failure."
