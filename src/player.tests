@@ -273,10 +273,7 @@ fn Player.revise(edit self, plan: Plan) {
   spoken: Text = following(@screen, "and a chisel. '").cut_text("In the year").0
   cut_under = tablet.colophon()?.cut_under else panic("only an inscription can be recut")
   draft = @drafted(account, plan.strokes, cut_under)
-  is_new_slur = draft.tells(@king.person, :failure) and not account.tells(@king.person, :failure)
-  meets_order =
-    not draft.is_blank() and as_ordered(draft, spoken, @king) == draft and not is_new_slur
-  expect @screen.contains("This meets the order") == meets_order
+  expect @screen.contains("This meets the order") == meets_order(draft, account, spoken, @king)
   reply: Reply? = if @favour <= @caution { :obey } else { plan.reply }
   revised = match reply {
     some(:obey) => as_ordered(draft, spoken, @king)
@@ -285,7 +282,13 @@ fn Player.revise(edit self, plan: Plan) {
     none => draft
   }
 
+  is_obeyed = meets_order(revised, account, spoken, @king)
+  points = if is_obeyed { 0 } else if revised.is_blank() { -1 } else { -2 }
   if reply is some(short) { @enter(short.name) } else { @carve_as_forecast("the order: ") }
+  expect @screen.contains("You sweep up the chips") == is_obeyed
+  expect @screen.contains("slips from your hands") == revised.is_blank()
+  expect @screen.contains("the clay is very hard") == (revised == account)
+  expect numbers_in(following(@screen, "Favour "))[0] == points
   if revised.is_blank() {
     @ledger[tablet.number - 1].place = :smashed
   } else if revised != account {
@@ -293,6 +296,11 @@ fn Player.revise(edit self, plan: Plan) {
     @ledger[tablet.number - 1].writing = :report(Report { account: revised, source })
     expect @screen.starts_with(inscriptions.stately(revised, cut_under))
   }
+}
+
+fn meets_order(draft: Account, original: Account, words: Str, king: King) -> Bool {
+  is_new_slur = draft.tells(king.person, :failure) and not original.tells(king.person, :failure)
+  not draft.is_blank() and as_ordered(draft, words, king) == draft and not is_new_slur
 }
 
 // The draft, changed as the king's words ask.
