@@ -30,7 +30,8 @@
   about an event that you've already answered for, and gives at most two orders.
 - A king never orders a change to the tablet on which his own claim rests.
 - `obey` carries out the order on the draft as it stands, and carves it. Any wording that meets the
-  order will do, unless it newly blames the king.
+  order will do, unless it newly blames the king. Any other new wording is carved all the same, and
+  costs as much as a refusal.
 - A recut tablet keeps its first king's closing formula, and shows who had it recut.
 - No king reads a receipt or a confession.
 - The scribe can read every tablet, wherever it is, unless it's smashed.

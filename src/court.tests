@@ -54,14 +54,18 @@ fn court_with_order() -> (Court, Order) {
 test "a revision changes the palace's tablet, and not its copy" {
   var (court, order) = court_with_order()
   abroad = court.archive.tablets[2]
-  revised = each(order.demand.applied_to(order.account), order.account.blank(), order.account)
+  own_way = Account { ..order.account, doer: :pim }
+  revised =
+    each(order.demand.applied_to(order.account), own_way, order.account.blank(), order.account)
   response = court.revise(order, revised)
   home = court.archive.tablets[1]
   expect court.archive.tablets[2] == abroad and abroad.account() == order.account
   match response {
-    :obeyed => expect home.account() == revised and home.colophon()?.recut_under == :belu
+    :obeyed | :defied => {
+      expect home.account() == revised and home.colophon()?.recut_under == :belu
+    }
     :smashed => expect home.place == :smashed
-    :defied => expect home == order.tablet
+    :refused => expect home == order.tablet
   }
 }
 

@@ -192,7 +192,8 @@ pub fn order_outcome(king: King, response: Response) -> Text {
   match response {
     :obeyed => "You sweep up the chips. {approval(king)}"
     :smashed => "The tablet slips from your hands, twice. {king.title()} is not quite convinced."
-    :defied => "You explain that the clay is very hard. {king.title()} says that so are the mines."
+    :refused => "You explain that the clay is very hard. {king.title()} says that so are the mines."
+    :defied => "You recut it your own way. {king.title()} reads it, and asks who is king here."
   }
 }
 

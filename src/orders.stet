@@ -137,21 +137,25 @@ pub fn Demand.applied_to(self, account: Account) -> Account {
   }
 }
 
+// `refused` leaves the tablet as it was, and `defied` recuts it, but not as ordered.
 pub table Response | points: Int {
   obeyed           | 0
   smashed          | -1
+  refused          | -2
   defied           | -2
 }
 
 // Any wording that meets the demand will do, unless it slips in a new slur on the king.
 pub fn Order.response_to(self, revised: Account) -> Response {
   claim (result == :smashed) == revised.is_blank()
+  claim (result == :refused) == (revised == @account and not revised.is_blank())
   claim if result == :obeyed { meets(revised, @demand) }
   claim if result == :defied {
     not meets(revised, @demand) or revised.tells(@king.person, :failure)
   }
 
   if revised.is_blank() { return :smashed }
+  if revised == @account { return :refused }
   adds_slur = revised.tells(@king.person, :failure) and not @account.tells(@king.person, :failure)
   if @demand.applied_to(revised) == revised and not adds_slur { :obeyed } else { :defied }
 }

@@ -29,7 +29,7 @@ test "every order asks for a change, and doing as it says obeys it" (king: King,
   issued = issue(king, shelf, none)
   expect Set.of(issued.map(order => order.tablet.number)).size == issued.size <= 2
   for order in issued {
-    expect order.response_to(order.account) == :defied
+    expect order.response_to(order.account) == :refused
     expect order.response_to(order.demand.applied_to(order.account)) == :obeyed
     expect order.response_to(order.account.blank()) == :smashed
   }
