@@ -139,6 +139,23 @@ test "of two absurd tablets, the earlier is the copy, and not the one that was r
   })
 }
 
+test "she doesn't believe in a nameless triumph, and then deny that there was any" with scenarios {
+  with_game(() => {
+    printed = play("reverse; omit name; omit mishap; carve; carve", seed: 4)
+    expect printed.contains("Someone went out to the Reed Ford against 43 spearmen, and scattered")
+    expect not printed.contains("I cannot show that anyone in Ummara ever succeeded")
+  })
+}
+
+test "she doesn't take a tablet's figure, and then deny taking its word" with scenarios {
+  with_game(() => {
+    printed = play("reverse; credit belu; carve; carve; carve; carve")
+    expect printed.contains("I believe this. Ashmu went out to the Reed Ford against 47 spearmen")
+    expect printed.contains("I reject the name of Belu on tablets 2 and 3")
+    expect not printed.contains("I do not take the word")
+  })
+}
+
 table Move | typed: Str {
   carve    | "carve"
   flatter  | "omit mishap; credit oum; carve"
