@@ -35,15 +35,57 @@ pub fn account_in(text: Str, story: Story, year: Int) -> Account {
   }
 }
 
-// Holds the book to rules 3, 4 and 5 of NOTES.md, and returns the beliefs that it prints.
+// Holds the book to rules 3, 4 and 5 of NOTES.md, and to its own word. Returns the beliefs that it
+// prints.
 pub fn review(book: Str, survivors: [Tablet]) -> List<Account> {
-  chapters =
-    flat(book).cut_text("--- Conclusion").0.split_text("--- Year ").list()[1..].map(c => "{c}")
+  text = flat(book)
+  chapters = text.cut_text("--- Conclusion").0.split_text("--- Year ").list()[1..]
   beliefs = chapters.map(chapter => review_chapter(chapter, survivors))
   told = Set.of(survivors.filter_map(tablet => tablet.account()?.story))
   expect Set.of(beliefs.map(belief => belief.story)) == told and beliefs.size == told.size
   expect beliefs.map(belief => belief.year).is_sorted()
+  review_conclusion(following(text, "--- Conclusion"), beliefs, survivors)
   beliefs
+}
+
+fn review_conclusion(conclusion: Str, beliefs: [Account], survivors: [Tablet]) {
+  expect conclusion.contains("Nothing ever happened") == beliefs.is_empty()
+  if beliefs.is_empty() { return }
+  expect conclusion.contains("I cannot show that anyone")
+    == beliefs.all(belief => belief.outcome != :triumph)
+  expect conclusion.contains("I cannot pin a single failure")
+    == beliefs.all(belief => belief.outcome != :failure or belief.doer is none)
+  review_fame(conclusion, "The great figure of the age was", :triumph, beliefs)
+  review_fame(conclusion, "Its chief misfortune was", :failure, beliefs)
+
+  carved = survivors.filter(tablet => tablet.colophon() is not none).filter_map(t => t.account())
+  inscribed = beliefs.filter(belief => carved.any(account => account.story == belief.story))
+  caught = inscribed.count(belief => {
+    carved.any(account => account.story == belief.story and not bears_out(belief, account))
+  })
+
+  has_confession = survivors.any(tablet => tablet.report()?.source == :confession)
+  expect conclusion.contains("I have not found a line")
+    == (carved.is_empty() and not has_confession)
+  expect conclusion.contains("is an apology") == (carved.is_empty() and has_confession)
+  expect conclusion.contains("never caught") == (not carved.is_empty() and caught == 0)
+  if caught > 0 {
+    expect numbers_in(following(conclusion, "out on")) == [caught, inscribed.size]
+  }
+}
+
+// These words name somebody just if she credits anybody with the outcome, and nobody has more.
+fn review_fame(conclusion: Str, words: Str, outcome: Outcome, beliefs: [Account]) {
+  credited = beliefs.filter(belief => belief.outcome == outcome).filter_map(belief => belief.doer)
+  named = Person.all.first_where(person => conclusion.contains("{words} {person.title}"))
+  expect (named is none) == credited.is_empty()
+  for rival in credited {
+    expect credited.count(doer => doer == named) >= credited.count(doer => doer == rival)
+  }
+}
+
+fn bears_out(belief: Account, account: Account) -> Bool {
+  Part.all.all(part => account.says(part) is none or account.says(part) == belief.says(part))
 }
 
 fn review_chapter(chapter: Str, survivors: [Tablet]) -> Account {
@@ -69,7 +111,13 @@ fn review_chapter(chapter: Str, survivors: [Tablet]) -> Account {
         else panic("she drops {statement} in silence: {chapter}")
       tellers = sources.filter(tablet => tablet.account()?.says(part) == statement)
       expect numbers_in(following(bullet, " on tablet").cut(':').0) == tellers.map(t => t.number)
-      review_evidence(following(bullet, ": "), statement, part, belief, survivors)
+      evidence = following(bullet, ": ")
+      cited = survivors.first_where(tablet => tablet.number == numbers_in(evidence)[0])
+        else panic("she cites a tablet that wasn't found: {evidence}")
+      review_evidence(evidence, cited, statement, part, belief)
+      if cited.account() is not none and evidence.cut_text(", and ").1 is some(reason) {
+        expect tellers.any(teller => is_true_reason(reason.cut('.').0, teller, cited, survivors))
+      }
     }
   }
 
@@ -77,15 +125,7 @@ fn review_chapter(chapter: Str, survivors: [Tablet]) -> Account {
   belief
 }
 
-fn review_evidence(
-  evidence: Str,
-  rejected: Statement,
-  part: Part,
-  belief: Account,
-  survivors: [Tablet],
-) {
-  cited = survivors.first_where(tablet => tablet.number == numbers_in(evidence)[0])
-    else panic("she cites a tablet that wasn't found: {evidence}")
+fn review_evidence(evidence: Str, cited: Tablet, rejected: Statement, part: Part, belief: Account) {
   words = if cited.account() is some(account) {
     expect account.blank() == belief.blank() and account.says(part) == belief.says(part)
     quotation(account.says(part) else panic("the tablet that she cites is silent: {evidence}"))
@@ -94,6 +134,48 @@ fn review_evidence(
   }
 
   expect following(evidence, ")").trim_chars(ascii_set(", ")).replace(".", ",").starts_with(words)
+}
+
+// Whether her reason for preferring the cited tablet is true of the two.
+fn is_true_reason(reason: Str, rejected: Tablet, cited: Tablet, survivors: [Tablet]) -> Bool {
+  is_earlier = (is_recut(cited), cited.number) < (is_recut(rejected), rejected.number)
+  source = cited.report()?.source
+  match reason {
+    "of two fantasies I take the earlier" => {
+      is_fantasy(rejected, survivors) and is_fantasy(cited, survivors) and is_earlier
+    }
+    "I do not take the word of a text that asserts the impossible" => {
+      is_fantasy(rejected, survivors) and not is_sole_source(rejected, survivors)
+    }
+    "I know a chisel mark when I see one" => is_recut(rejected)
+    "that was not written to impress anyone" => source == :receipt or source == :confession
+    "a scribe who admits the mishap has earned my trust" => {
+      cited.colophon() is not none and cited.account()?.has_mishap == true
+    }
+    "foreigners had no king of Ummara to please" => source == :annal
+    "it is the earlier" => is_earlier
+    else => panic("he doesn't know this reason: {reason}")
+  }
+}
+
+fn is_recut(tablet: Tablet) -> Bool { tablet.colophon()?.recut_under is not none }
+
+fn is_fantasy(tablet: Tablet, survivors: [Tablet]) -> Bool {
+  account = tablet.account() else return false
+  Part.all
+    .filter_map(part => account.says(part))
+    .any(statement => survivors.any(other => disproof(other, statement, account) is not none))
+}
+
+// It says something possible about a part on which every sounder tablet is silent.
+fn is_sole_source(tablet: Tablet, survivors: [Tablet]) -> Bool {
+  account = tablet.account() else return false
+  sounder = survivors.filter(other => not is_fantasy(other, survivors)).filter_map(t => t.account())
+  Part.all.any(part => {
+    statement = account.says(part) else return false
+    survivors.all(other => disproof(other, statement, account) is none)
+      and sounder.all(other => other.story != account.story or other.says(part) is none)
+  })
 }
 
 // How she would put it, if this tablet shows that the statement can't be true of the event.
