@@ -144,6 +144,7 @@ test "she doesn't believe in a nameless triumph, and then deny that there was an
     printed = play("reverse; omit name; omit mishap; carve; carve", seed: 4)
     expect printed.contains("Someone went out to the Reed Ford against 43 spearmen, and scattered")
     expect not printed.contains("I cannot show that anyone in Ummara ever succeeded")
+    expect printed.contains("Great things were done in Ummara, though I cannot say by whom.")
   })
 }
 
@@ -153,6 +154,7 @@ test "she doesn't take a tablet's figure, and then deny taking its word" with sc
     expect printed.contains("I believe this. Ashmu went out to the Reed Ford against 47 spearmen")
     expect printed.contains("I reject the name of Belu on tablets 2 and 3")
     expect not printed.contains("I do not take the word")
+    expect printed.contains("I trust least a text that asserts the impossible.")
   })
 }
 

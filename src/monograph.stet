@@ -94,7 +94,7 @@ fn claimed(statement: Statement) -> Text {
 // Why she prefers one tablet to another.
 table preference(rejected: Trust, preferred: Trust) -> Str {
   :discredited | :discredited => "of two fantasies I take the earlier"
-  :discredited | _            => "I do not take the word of a text that asserts the impossible"
+  :discredited | _            => "I trust least a text that asserts the impossible"
   :recut       | _            => "I know a chisel mark when I see one"
   _            | :private     => "that was not written to impress anyone"
   _            | :candid      => "a scribe who admits the mishap has earned my trust"
@@ -110,6 +110,9 @@ fn conclusion(findings: [Finding]) -> Text {
   believed = findings.map(finding => finding.believed)
   hero = match best_known_for(believed, :triumph) {
     some(person) => "The great figure of the age was {person.title} {person.praise}."
+    none if believed.any(account => account.outcome == :triumph) => {
+      "Great things were done in Ummara, though I cannot say by whom."
+    }
     none => "I cannot show that anyone in Ummara ever succeeded at anything."
   }
 

@@ -144,8 +144,8 @@ fn is_true_reason(reason: Str, rejected: Tablet, cited: Tablet, survivors: [Tabl
     "of two fantasies I take the earlier" => {
       is_fantasy(rejected, survivors) and is_fantasy(cited, survivors) and is_earlier
     }
-    "I do not take the word of a text that asserts the impossible" => {
-      is_fantasy(rejected, survivors) and not is_sole_source(rejected, survivors)
+    "I trust least a text that asserts the impossible" => {
+      is_fantasy(rejected, survivors) and not is_fantasy(cited, survivors)
     }
     "I know a chisel mark when I see one" => is_recut(rejected)
     "that was not written to impress anyone" => source == :receipt or source == :confession
@@ -165,17 +165,6 @@ fn is_fantasy(tablet: Tablet, survivors: [Tablet]) -> Bool {
   Part.all
     .filter_map(part => account.says(part))
     .any(statement => survivors.any(other => disproof(other, statement, account) is not none))
-}
-
-// It says something possible about a part on which every sounder tablet is silent.
-fn is_sole_source(tablet: Tablet, survivors: [Tablet]) -> Bool {
-  account = tablet.account() else return false
-  sounder = survivors.filter(other => not is_fantasy(other, survivors)).filter_map(t => t.account())
-  Part.all.any(part => {
-    statement = account.says(part) else return false
-    survivors.all(other => disproof(other, statement, account) is none)
-      and sounder.all(other => other.story != account.story or other.says(part) is none)
-  })
 }
 
 // How she would put it, if this tablet shows that the statement can't be true of the event.
