@@ -27,7 +27,7 @@ pub type Court {
   claim @archive.get(1) is some(first) and first.writing == :survey(events.survey)
   claim every tablet in @archive.tablets { is_kept_safe(tablet) }
   claim every method { keeps_what_left(old @archive.tablets, @archive.tablets) }
-  claim every method { (old @answered_for).is_prefix_of(@answered_for) }
+  claim every method except [answer] { @answered_for == old @answered_for }
 
 // Nobody smashes the survey or sends it away, and a confession is only ever in the temple.
 spec fn is_kept_safe(tablet: Tablet) -> Bool {
@@ -36,6 +36,8 @@ spec fn is_kept_safe(tablet: Tablet) -> Bool {
 }
 
 pub fn Court.new() -> Court {
+  claim result.answered_for.is_empty()
+
   var start = Archive.new()
   _ = start.add(:palace, :survey(events.survey))
   Court { archive: start }
@@ -158,7 +160,7 @@ pub fn Court.answer(edit self, hearing: Hearing, answer: Answer, truth: Account)
     @archive == old @archive
   }
 
-  claim @answered_for.has(hearing.account.story)
+  claim @answered_for == old @answered_for + [hearing.account.story]
 
   if answer == :confess {
     _ = @archive.add(:temple, :report(Report { account: truth, source: :confession }))
