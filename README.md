@@ -46,6 +46,8 @@ screen.
   A discrepancy that he raises is real: both tablets tell of one event, and differ on that part.
 - He never asks about a matter that you have answered for. If a tablet that he can read contradicts
   a palace inscription on any other matter, he does ask a question, though perhaps a graver one.
+- Each successor is crowned, and unless you're dismissed or quit first, you face his question and
+  each of his orders, just as he decided them.
 - He gives at most two orders, for different palace tablets, and never for the tablet on which his
   claim rests. Each asks for something that its tablet doesn't yet say, and an audit quotes the
   survey's limit.
@@ -60,8 +62,8 @@ screen.
   wasn't recut.
 - She either believes or openly rejects every claim on a surviving account. She believes nothing
   that no tablet says, and nothing that her epitaphs or survey rule out.
-- The book is written from those findings, and the account that is put into words for each chapter
-  is her belief.
+- A chapter is written for each of those findings and no other, and the account that it puts into
+  words is her belief.
 
 The compiler also checks that neither her findings, her book nor a king's decisions at his
 coronation can look up anyone's real dates.

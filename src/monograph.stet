@@ -8,6 +8,8 @@ import ./prose
 
 pub fn write(findings: [Finding]) -> Text {
   claim never uses people.life_of
+  claim before chapter(written) { findings.has(written) }
+  claim every finding in findings { chapter(finding) called }
 
   var sections: List<Text> = [pages.banner("THE KINGS OF UMMARA, by Dr. Ione Parrish")]
   for finding in findings { sections.push(chapter(finding)) }

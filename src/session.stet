@@ -82,6 +82,8 @@ fn Session.serve(edit self) {
 }
 
 fn Session.reign(edit self, king: King) {
+  claim if succeeds and king != :ashmu { Session.crown(_, king) called }
+
   @year = king.crowned
   Console.print(pages.banner("THE {king.ordinal} KING: {king.title().upper_ascii()}, year {@year}"))
   say(narration.character(king))
@@ -99,8 +101,18 @@ fn Session.crown(edit self, king: King) {
 
   claim if succeeds {
     any Court.crown(_, _, _) returned coronation {
-      coronation.hearing is none or Session.stand_trial called
+      (coronation.hearing is none or Session.stand_trial called)
+        and every order in coronation.orders { Session.revise(_, order) called }
     }
+  }
+
+  // The scribe faces the question and the orders that the king decided on, and no others.
+  claim before Session.stand_trial(_, hearing) {
+    last Court.crown returned coronation and coronation.hearing == hearing
+  }
+
+  claim before Session.revise(_, order) {
+    last Court.crown returned coronation and coronation.orders.has(order)
   }
 
   envoys = events.envoys(@seed, king)
