@@ -167,3 +167,18 @@ pub fn Story.title(self) -> Text { @wording().title }
 test "every attempt has one place for its number" {
   expect each(Story.all).wording().attempt.count("#") == 1
 }
+
+test "each number is held to the limit for the thing that it counts" {
+  wording = each(Story.all).wording()
+  counted = wording.attempt.cut_text("# ").1?.cut(' ').0 else panic("a noun follows the number")
+  expected: Measure = match counted {
+    "spearmen" | "chieftains" | "laborers" | "defenders" | "witnesses" => :people
+    "lions" | "elephants" | "geese" | "oxen" => :beasts
+    "jars" => :jars
+    "ships" | "boats" => :boats
+    "cubits" => :cubits
+    else => panic("which limit do {counted} come under?")
+  }
+
+  expect wording.measure == expected
+}
