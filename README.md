@@ -46,7 +46,7 @@ screen.
   A discrepancy that he raises is real: both tablets tell of one event, and differ on that part.
 - He never asks about a matter that you have answered for. If a tablet that he can read contradicts
   a palace inscription on any other matter, he does ask a question, though perhaps a graver one.
-- Each successor is crowned, and unless you're dismissed or quit first, you face his question and
+- Unless you're dismissed or quit first, each successor is crowned, and you face his question and
   each of his orders, just as he decided them.
 - He gives at most two orders, for different palace tablets, and never for the tablet on which his
   claim rests. Each asks for something that its tablet doesn't yet say, and an audit quotes the
@@ -81,7 +81,7 @@ tablets (src/player.tests), and a reviewer checks each printed book against the 
 - Which tablets a king picks out, that he gives any orders at all, and that the other tablet in a
   discrepancy is an envoy's.
 - How she breaks any other tie, her stated reasons, and her conclusion.
-- Favour, the kings' reactions to new inscriptions and to your answers, and the final score.
+- Favour, the kings' reactions to new inscriptions, revisions and answers, and the final score.
 - Which of the survey's limits goes with which story. The proofs share that table with the game.
 
 The game isn't proved never to crash. It checks a few of its own assumptions at run time, such as

@@ -68,6 +68,14 @@ test "the heir bases his claim on his father's tablet" with scenarios {
   })
 }
 
+test "an heir makes do with a failure, a nameless triumph or no tablet at all" with scenarios {
+  with_game(() => {
+    expect play("omit mishap; carve; omit all; carve").contains("Nowhere does that say")
+    expect play("reverse; omit name; carve; omit all; carve").contains("That someone, I have just")
+    expect play("omit all; carve; omit all; carve", seed: 4).contains("crowned on merit")
+  })
+}
+
 const two_boasts = "reverse; omit mishap; carve; credit ashmu; omit mishap; carve"
 
 test "an order can be obeyed, refused, dodged or met in the scribe's own way" with scenarios {

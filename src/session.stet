@@ -55,7 +55,7 @@ fn Session.run(edit self) {
     last Court.history returned studied and findings == studied
   }
 
-  claim if succeeds { monograph.write called }
+  claim if succeeds { Session.serve called and monograph.write called }
 
   @serve() catch Dismissed(_) { say(narration.dismissal) }
   @court.end_age(@events)
@@ -77,6 +77,10 @@ fn Session.haunt_the_library(edit self) {
 }
 
 fn Session.serve(edit self) {
+  claim if succeeds {
+    every king in King.all { Session.reign(_, king) called }
+  }
+
   for king in King.all { @reign(king) }
   say(narration.retirement)
 }
