@@ -1,10 +1,11 @@
 # Notes
 
 ## Open questions about the spec
-- The spec doesn't say which tablets are "available" to a ruler. Here they are the palace's, and
-  those that foreign envoys bring to the coronation to be read. Envoys never hand theirs over.
-- It doesn't say whether the scribe can lose. Here a scribe who runs out of favour is dismissed, and
-  the game goes straight on to the historian.
+- An oath can catch out a memoir whose every word the historian still believes. "I have never caught
+  the court's scribe in a lie" would then deny her own doubts, so here her conclusion counts that
+  memoir's event as one on which she caught the scribe out.
+- An oath whose memoir is lost appears nowhere in her book. Here her conclusion ignores it too, so she
+  may say that she has "not found a line" of the scribe's.
 
 ## Rules that must always hold
 1. A copy that has left the palace never changes.
@@ -15,10 +16,17 @@
    numbers. She never drops a claim in silence.
 5. She never believes what her own tablets show to be impossible.
 6. A tablet says what I chose: each edit changes the one thing that it names.
+7. A memoir says what the draft said, and never changes or moves.
+8. She doubts the memoirs exactly when a surviving tablet catches out a surviving memoir, and then
+   cites both.
+9. Her conclusion never denies what her book says.
+10. A game with no memoir is untouched by the rules for memoirs, apart from the opening, the prompts
+    and `help`.
 
 ## Other rules
 - A game has two events in each reign, drawn from three, and always opens with the parade.
 - Favour starts at 6, and can't go above 10. A draft's effect on it is shown before it's carved.
+  A scribe who runs out is dismissed, and the game goes straight on to the historian.
 - A number is grand if it's over a tenth of the Great Survey's limit, and impossible if it's over
   the limit.
 - Only people who have been born can be named, though for any event. The god has no dates.
@@ -33,14 +41,38 @@
   order will do, unless it newly blames the king. Any other new wording is carved all the same, and
   costs as much as a refusal.
 - A recut tablet keeps its first king's closing formula, and shows who had it recut.
-- No king reads a receipt or a confession.
+- No king reads a receipt, a confession, an oath or a buried memoir.
 - The scribe can read every tablet, wherever it is, unless it's smashed.
 - One city is never found, and some tablets, receipts and epitaphs at home are lost by chance. The
-  survey and any confessions always survive.
+  survey, confessions, oaths and buried memoirs always survive, and a smuggled memoir is lost only
+  with its city. Every tablet but the survey takes its turn at the dice, even one that can't be lost.
 - To the historian, silence contradicts nothing, and a deed is impossible before the age of 12 or
   after the year of death. She knows dates and limits only from the tablets that she has.
 - Of two tablets that she trusts alike, she takes the one with the earlier words, so a copy comes
-  before its recut original.
+  before its recut original. She can't date a recutting against a memoir, so there too she takes the
+  one that wasn't recut.
 - The epithet counts her beliefs about forty facts: 32 or more right, else 16 or more wrong, else 20
   or more missing, else a muddle. A false belief counts even if a foreigner started it.
 - The end of the input is the same as `quit`, and exits with 0.
+
+### Memoirs
+- At a new event or a revision, `bury` (3 favour) or `smuggle CITY` (1) cuts the draft on show as the
+  next tablet. The draft is then shown again, and is still to be carved.
+- A memoir is refused, at no cost, for the first of these that applies: no such city; not at the desk;
+  a blank draft; a memoir already made since the last coronation; a price that would leave no favour.
+- A smuggled memoir comes with its city's envoys, and a king may base his claim on it. He never
+  orders it revised, and it isn't an inscription's copy.
+- A memoir that contradicts a palace inscription is the gravest question of all, and he cites the
+  lowest-numbered one. `deny` is free, but files an oath in the temple that this memoir is a forgery.
+  `plead` always costs 3, and `confess` is as for any question. An oath tells of no event.
+- A memoir is caught out by the survey or an epitaph that makes it impossible, by a receipt,
+  confession or other memoir that contradicts it, or by an oath that names it. Both have to survive.
+- If none is caught out, the historian trusts memoirs just below receipts and confessions. If any is,
+  she trusts them all below recut tablets, but above impossible ones. An impossible memoir comes last.
+- If she has any memoirs, her book opens by listing them. In doubt, she there cites the
+  lowest-numbered memoir that is caught out, and the lowest-numbered tablet that catches it.
+- "The memoirs are not to be relied on" is her reason when a doubted memoir loses to a tablet that
+  she trusts more. "Nobody lies to a diary" is her reason when a trusted one wins, except over an
+  impossible or recut tablet. If several tablets make one rejected claim, her reason is about the one
+  that she trusts most.
+- Her conclusion counts memoirs as the scribe's work, like inscriptions.
