@@ -31,7 +31,7 @@ pub fn Archive.at_court(self, envoys: [City]) -> List<Tablet> {
   @tablets.filter(tablet => match tablet.place {
     :palace => true
     :abroad(city) => envoys.has(city)
-    :temple | :rubbish_pit | :tomb | :smashed => false
+    :temple | :floor | :rubbish_pit | :tomb | :smashed => false
   })
 }
 

@@ -12,7 +12,7 @@ import ./tablets { Report, Tablet }
 const age_of_deeds = 12
 
 // How far she trusts a tablet, from the least to the most.
-pub type Trust = discredited | recut | official | foreign | candid | private
+pub type Trust = discredited | recut | official | foreign | candid | trusted_memoir | private
 
 // Why a statement can't stand.
 pub type Ground =
@@ -113,6 +113,7 @@ fn trust_in(shelf: [Tablet], report: Report) -> Trust {
     :inscription(colophon) if colophon.recut_under is not none => :recut
     :inscription(_) => if report.account.has_mishap { :candid } else { :official }
     :annal => :foreign
+    :memoir => :trusted_memoir
     :receipt | :confession => :private
   }
 }

@@ -1,5 +1,5 @@
 import ./people { Life }
-import ./samples { hunt, inscribed, parade, reporting, retreat, survey }
+import ./samples { hunt, inscribed, memoir, parade, reporting, retreat, survey }
 import ./tablets { Colophon }
 
 const annal = reporting(5, :abroad(:qarn), :annal, Account { ..retreat, count: none })
@@ -41,6 +41,11 @@ test "a boast that admits the mishap outweighs an annal, unless it's absurd" {
 test "a receipt outweighs even a candid boast" {
   receipt = reporting(3, :rubbish_pit, :receipt, Account { ..retreat.blank(), count: 40 })
   expect belief([inscribed(2, Account { ..parade, has_mishap: true }), receipt]).count == 40
+}
+
+test "a memoir outweighs a candid boast and an annal, even if it lies" {
+  lie = Account { ..parade, doer: :oum, has_mishap: true }
+  expect belief([inscribed(2, retreat), annal, memoir(6, lie)]) == lie
 }
 
 test "the copy abroad outweighs the recut original" {

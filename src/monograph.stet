@@ -5,6 +5,7 @@ import ./inscriptions
 import ./pages
 import ./people { Person }
 import ./prose
+import ./tablets { Tablet }
 
 pub fn write(findings: [Finding]) -> Text {
   claim never uses people.life_of
@@ -95,13 +96,14 @@ fn claimed(statement: Statement) -> Text {
 
 // Why she prefers one tablet to another.
 table preference(rejected: Trust, preferred: Trust) -> Str {
-  :discredited | :discredited => "of two fantasies I take the earlier"
-  :discredited | _            => "I trust least a text that asserts the impossible"
-  :recut       | _            => "I know a chisel mark when I see one"
-  _            | :private     => "that was not written to impress anyone"
-  _            | :candid      => "a scribe who admits the mishap has earned my trust"
-  _            | :foreign     => "foreigners had no king of Ummara to please"
-  _            | _            => "it is the earlier"
+  :discredited | :discredited    => "of two fantasies I take the earlier"
+  :discredited | _               => "I trust least a text that asserts the impossible"
+  :recut       | _               => "I know a chisel mark when I see one"
+  _            | :private        => "that was not written to impress anyone"
+  _            | :trusted_memoir => "nobody lies to a diary"
+  _            | :candid         => "a scribe who admits the mishap has earned my trust"
+  _            | :foreign        => "foreigners had no king of Ummara to please"
+  _            | _               => "it is the earlier"
 }
 
 fn conclusion(findings: [Finding]) -> Text {
@@ -132,13 +134,15 @@ fn best_known_for(believed: [Account], outcome: Outcome) -> Person? {
     .max_by(person => believed.count(account => account.tells(person, outcome)))
 }
 
+fn is_scribes_work(tablet: Tablet) -> Bool { tablet.colophon() is not none or tablet.is_memoir() }
+
 fn on_scribe(findings: [Finding]) -> Text {
   inscribed = findings.count(finding => {
-    finding.witnesses.any(witness => witness.tablet.colophon() is not none)
+    finding.witnesses.any(witness => is_scribes_work(witness.tablet))
   })
 
   caught = findings.count(finding => {
-    finding.rejections.any(rejection => rejection.witness.tablet.colophon() is not none)
+    finding.rejections.any(rejection => is_scribes_work(rejection.witness.tablet))
   })
 
   if inscribed == 0 {

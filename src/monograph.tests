@@ -1,6 +1,6 @@
 import ./people { Life }
 import ./reviewer
-import ./samples { inscribed, parade, reporting, retreat, survey }
+import ./samples { inscribed, memoir, parade, reporting, retreat, survey }
 import ./tablets { Colophon, Source, Tablet }
 
 fn book(shelf: [Tablet]) -> Text { write(historian.study(shelf)).words().list().join(" ") }
@@ -129,6 +129,9 @@ test reason {
   official, :receipt, false    => "that was not written to impress anyone"
   official, :confession, false => "that was not written to impress anyone"
   official, :annal, false      => "foreigners had no king of Ummara to please"
+  official, :memoir, false     => "nobody lies to a diary"
+  :annal, :memoir, false       => "nobody lies to a diary"
+  recut, :memoir, false        => "I know a chisel mark when I see one"
   :annal, official, true       => "a scribe who admits the mishap has earned my trust"
 }
 
@@ -138,7 +141,7 @@ test "she says that the sources agree only if they do" {
   expect not book([inscribed(2, retreat), sent]).contains("The sources agree.")
 }
 
-test "her conclusion follows her beliefs, and blames the scribe only for inscriptions" {
+test "her conclusion follows her beliefs, and doesn't blame the scribe for an annal" {
   receipt = reporting(3, :rubbish_pit, :receipt, Account { ..parade.blank(), doer: :pim })
   caught = book([inscribed(2, parade), receipt])
   expect caught.contains("The great figure of the age was Pim")
@@ -147,4 +150,10 @@ test "her conclusion follows her beliefs, and blames the scribe only for inscrip
   annal = reporting(3, :abroad(:qarn), :annal, retreat)
   believed = book([inscribed(2, Account { ..parade, has_mishap: true }), annal])
   expect believed.contains("I reject the failure") and believed.contains("never caught")
+}
+
+test "her conclusion counts a memoir as the scribe's work" {
+  expect book([memoir(2, retreat)]).contains("never caught the court's scribe")
+  receipt = reporting(3, :rubbish_pit, :receipt, Account { ..parade.blank(), doer: :pim })
+  expect book([memoir(2, parade), receipt]).contains("out on 1 event of 1.")
 }

@@ -94,6 +94,7 @@ pub fn place_name(place: Place) -> Text {
     :palace => "in the palace"
     :abroad(city) => "in {city.title}"
     :temple => "in the temple"
+    :floor => "under a floor"
     :rubbish_pit => "in a rubbish pit"
     :tomb => "on a tomb"
     :smashed => "in pieces"
@@ -112,6 +113,7 @@ pub fn kind(tablet: Tablet) -> Text {
       :annal => "a foreign annal"
       :receipt => "a clerk's receipt"
       :confession => "a confession"
+      :memoir => "a memoir"
     }
   }
 }
@@ -165,6 +167,7 @@ fn report_page(report: Report) -> Text {
     :annal => quoted("Year {account.year}. More news of those idiots in Ummara. {told}")
     :receipt => quoted("Year {account.year}. {told} Sandwiches for same: paid.")
     :confession => quoted("I, the scribe, swear to this of the year {account.year}. {told}")
+    :memoir => quoted("Year {account.year}. What I did not tell the king. {told}")
   }
 }
 

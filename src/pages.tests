@@ -1,6 +1,6 @@
 import ./people { Life }
 import ./reviewer { flat }
-import ./samples { inscribed, parade, reporting, retreat, survey }
+import ./samples { inscribed, memoir, parade, reporting, retreat, survey }
 import ./tablets { Colophon, Source }
 
 fn page(tablet: Tablet) -> Text { flat(tablet_page(tablet)) }
@@ -17,6 +17,9 @@ test "each kind of tablet shows its number, its place and its own account" (acco
     == "Tablet 5, in a rubbish pit, a clerk's receipt: Year {year}. {told} Sandwiches for same: paid."
   expect page(reporting(6, :temple, :confession, account))
     == "Tablet 6, in the temple, a confession: I, the scribe, swear to this of the year {year}. {told}"
+  expect page(memoir(7, account))
+    == "Tablet 7, under a floor, a memoir: Year {year}. What I did not tell the king. {told}"
+  expect page(memoir(8, account, :abroad(:tesh))).starts_with("Tablet 8, in Tesh, a memoir: Year")
 }
 
 test "a recut tablet keeps its first king's formula, and shows who had it recut" {

@@ -58,7 +58,9 @@ fn review_conclusion(conclusion: Str, beliefs: [Account], survivors: [Tablet]) {
   review_fame(conclusion, "The great figure of the age was", :triumph, beliefs)
   review_fame(conclusion, "Its chief misfortune was", :failure, beliefs)
 
-  carved = survivors.filter(tablet => tablet.colophon() is not none).filter_map(t => t.account())
+  carved = survivors
+    .filter(tablet => tablet.report()?.source is some(:inscription(_) | :memoir))
+    .filter_map(tablet => tablet.account())
   inscribed = beliefs.filter(belief => carved.any(account => account.story == belief.story))
   caught = inscribed.count(belief => {
     carved.any(account => account.story == belief.story and not bears_out(belief, account))
@@ -153,6 +155,9 @@ fn is_true_reason(reason: Str, rejected: Tablet, cited: Tablet, survivors: [Tabl
       cited.colophon() is not none and cited.account()?.has_mishap == true
     }
     "foreigners had no king of Ummara to please" => source == :annal
+    "nobody lies to a diary" => {
+      source == :memoir and not is_recut(rejected) and not is_fantasy(rejected, survivors)
+    }
     "it is the earlier" => is_earlier
     else => panic("he doesn't know this reason: {reason}")
   }

@@ -7,11 +7,11 @@ import ./tablets { City, Place, Tablet }
 pub data Ruin { lost_city: City, lost_tablets: List<Int> }
 
 table percent_lost(place: Place) -> Int {
-  :palace               => 15
-  :abroad(_) or :temple => 0
-  :rubbish_pit          => 25
-  :tomb                 => 15
-  :smashed              => 100
+  :palace                         => 15
+  :abroad(_) or :temple or :floor => 0
+  :rubbish_pit                    => 25
+  :tomb                           => 15
+  :smashed                        => 100
 }
 
 // One city is never found, and nor are some tablets at home. The survey always is.
@@ -32,7 +32,7 @@ pub fn draw(seed: Int, held: [Tablet]) -> Ruin {
 }
 
 pub spec fn can_be_lost_by_chance(tablet: Tablet) -> Bool {
-  tablet.writing is not :survey(_) and tablet.place is not :temple | :abroad(_)
+  tablet.writing is not :survey(_) and tablet.place is not :temple | :floor | :abroad(_)
 }
 
 pub fn Ruin.survivors(self, held: [Tablet]) -> List<Tablet> {
@@ -43,7 +43,7 @@ pub fn Ruin.survivors(self, held: [Tablet]) -> List<Tablet> {
     tablet => not @lost_tablets.has(tablet.number) and match tablet.place {
       :abroad(city) => city != @lost_city
       :smashed => false
-      :palace | :temple | :rubbish_pit | :tomb => true
+      :palace | :temple | :floor | :rubbish_pit | :tomb => true
     }
   )
 }

@@ -1,4 +1,4 @@
-import ./samples { inscribed, parade, reporting, retreat, survey }
+import ./samples { inscribed, memoir, parade, reporting, retreat, survey }
 
 const held: List<Tablet> = [
   survey,
@@ -19,4 +19,14 @@ test "over many games, each kind of tablet is found as often as it should be" {
   for (index, expected) in [(1, 850), (2, 667), (4, 750), (6, 850)] {
     expect (times[index] - expected).abs() < 45
   }
+}
+
+test "a memoir is lost only with its city, and doesn't move the luck of other numbers" (seed: Int) {
+  var with_memoirs = held
+  with_memoirs[1] = memoir(2, retreat)
+  with_memoirs[2] = memoir(3, retreat, :abroad(:tesh))
+  losses = draw(seed, with_memoirs)
+  found = losses.survivors(with_memoirs).map(tablet => tablet.number)
+  expect found.has(2) and found.has(3) == (losses.lost_city != :tesh)
+  expect losses.lost_tablets == draw(seed, held).lost_tablets.filter(number => number != 2)
 }

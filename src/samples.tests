@@ -24,3 +24,7 @@ pub fn reporting(number: Int, place: Place, source: Source, account: Account) ->
 pub fn inscribed(number: Int, account: Account, place: Place = :palace) -> Tablet {
   reporting(number, place, :inscription(Colophon { cut_under: :ashmu }), account)
 }
+
+pub fn memoir(number: Int, account: Account, place: Place = :floor) -> Tablet {
+  reporting(number, place, :memoir, account)
+}

@@ -91,7 +91,8 @@ pub spec fn worth(shelf: [Tablet], tablet: Tablet) -> Int {
   account = report.account
   if not is_possible(shelf, account, :name) or not is_possible(shelf, account, :number) { return 0 }
   match report.source {
-    :receipt | :confession => 5
+    :receipt | :confession => 6
+    :memoir => 5
     :inscription(colophon) if colophon.recut_under is none and account.has_mishap => 4
     :annal => 3
     :inscription(colophon) if colophon.recut_under is none => 2

@@ -9,12 +9,12 @@ pub table City | title: Str {
   ilvany       | "Ilvany"
 }
 
-pub type Place = palace | abroad(City) | temple | rubbish_pit | tomb | smashed
+pub type Place = palace | abroad(City) | temple | floor | rubbish_pit | tomb | smashed
 
 // Anyone can see under which king an inscription was cut, and under which it was last recut.
 pub data Colophon { cut_under: King, recut_under: King? = none }
 
-pub type Source = inscription(Colophon) | annal | receipt | confession
+pub type Source = inscription(Colophon) | annal | receipt | confession | memoir
 pub data Report { account: Account, source: Source }
 
 // The most that there is of everything.
@@ -43,6 +43,8 @@ pub fn Tablet.account(self) -> Account? { @report()?.account }
 pub fn Tablet.colophon(self) -> Colophon? {
   if @report()?.source is some(:inscription(colophon)) { colophon } else { none }
 }
+
+pub fn Tablet.is_memoir(self) -> Bool { @report()?.source == :memoir }
 
 pub fn inscription(account: Account, colophon: Colophon) -> Writing {
   :report(Report { account, source: :inscription(colophon) })
