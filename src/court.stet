@@ -29,10 +29,11 @@ pub type Court {
   claim every method { keeps_what_left(old @archive.tablets, @archive.tablets) }
   claim every method except [answer] { @answered_for == old @answered_for }
 
-// Nobody smashes the survey or sends it away, and a confession is only ever in the temple.
+// Nobody smashes the survey or sends it away, and confessions and oaths stay in the temple.
 spec fn is_kept_safe(tablet: Tablet) -> Bool {
   (tablet.writing is not :survey(_) or tablet.place == :palace)
     and (tablet.report()?.source != :confession or tablet.place == :temple)
+    and (tablet.writing is not :oath(_) or tablet.place == :temple)
 }
 
 pub fn Court.new() -> Court {
@@ -135,6 +136,9 @@ pub fn Court.crown(edit self, king: King, envoys: [City]) -> Coronation {
   }
 
   claim result.hearing is not none or hearings.has_no_open_dispute(shelf, @answered_for)
+  claim result.hearing?.offence == :differs_from_memoir
+    or hearings.has_no_open_memoir(shelf, @answered_for)
+  claim if result.hearing is some(hearing) { hearings.cites_the_first_memoir(hearing, shelf) }
   claim result.orders.size <= 2
   claim result.orders.size < 2 or result.orders[0].tablet != result.orders[1].tablet
   claim @archive == old @archive
@@ -148,7 +152,8 @@ spec fn can_read(held: Archive, envoys: [City], tablet: Tablet) -> Bool {
   held.tablets.has(tablet) and is_at_court(tablet, envoys)
 }
 
-// A confession swears to the truth, and is sealed up in the temple, where no king reads it.
+// A confession swears to the truth, and is sealed up in the temple, where no king reads it. So is
+// the oath with which the scribe denies a memoir.
 pub fn Court.answer(edit self, hearing: Hearing, answer: Answer, truth: Account) -> Ruling {
   claim (old @archive.tablets).is_prefix_of(@archive.tablets)
   claim if answer == :confess {
@@ -156,6 +161,11 @@ pub fn Court.answer(edit self, hearing: Hearing, answer: Answer, truth: Account)
       and @archive.tablets.last() is some(sworn)
       and sworn.place == :temple
       and sworn.report() == Report { account: truth, source: :confession }
+  } else if answer == :deny and hearing.cited_memoir() is some(memoir) {
+    @archive.tablets.size == old @archive.tablets.size + 1
+      and @archive.tablets.last() is some(sworn)
+      and sworn.place == :temple
+      and sworn.writing == :oath(memoir.number)
   } else {
     @archive == old @archive
   }
@@ -164,6 +174,8 @@ pub fn Court.answer(edit self, hearing: Hearing, answer: Answer, truth: Account)
 
   if answer == :confess {
     _ = @archive.add(:temple, :report(Report { account: truth, source: :confession }))
+  } else if answer == :deny and hearing.cited_memoir() is some(memoir) {
+    _ = @archive.add(:temple, :oath(memoir.number))
   }
 
   @answered_for.push(hearing.account.story)

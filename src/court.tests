@@ -100,6 +100,24 @@ test "a confession closes the matter, and is out of a later king's reach" {
   expect court.crown(:korrag, [:qarn]).hearing is none
 }
 
+test "any answer closes the matter of a memoir, and only a denial files an oath" {
+  var court = Court.new()
+  _ = court.record(parade(), parade().truth.edited(:reverse))
+  memoir = court.archive.add(
+    :abroad(:ilvany),
+    :report(Report { account: parade().truth, source: :memoir }),
+  )
+  expect court.crown(:belu, [:tesh]).hearing is none
+  hearing = court.crown(:belu, [:ilvany]).hearing else panic("the memoir differs")
+  (answer, price) = each((Answer.deny, 0), (Answer.plead, 3), (Answer.confess, 2))
+  favour = court.favour
+  _ = court.answer(hearing, answer, parade().truth)
+  expect court.favour == favour - price
+  expect (court.archive.get(6)?.writing == :oath(memoir.number)) == (answer == :deny)
+  expect court.archive.at_court(City.all).size == 5
+  expect court.crown(:korrag, City.all).hearing is none
+}
+
 // The numbers of the tablets from which the historian learns of the first event.
 fn sources(court: Court, losses: Ruin) -> List<Int> {
   court.history(losses)[0].witnesses.map(witness => witness.tablet.number)

@@ -7,7 +7,7 @@ import ./tablets { Colophon, Tablet, exceeds_survey }
 import ./tastes
 
 // From the gravest down.
-pub type Offence = differs_from_copy | slur | miscount | differs_from_annal
+pub type Offence = differs_from_memoir | differs_from_copy | slur | miscount | differs_from_annal
 
 // Another tablet, and the part of the story on which it differs.
 pub data Discrepancy { tablet: Tablet, account: Account, part: Part }
@@ -32,6 +32,10 @@ pub fn convene(king: King, shelf: [Tablet], closed: [Story]) -> Hearing? {
 
   // He doesn't let a contradiction pass without any question.
   claim result is not none or has_no_open_dispute(shelf, closed)
+
+  // No question is graver than a memoir's, and of those that he could cite he takes the first.
+  claim result?.offence == :differs_from_memoir or has_no_open_memoir(shelf, closed)
+  claim if result is some(hearing) { cites_the_first_memoir(hearing, shelf) }
 
   var gravest: Hearing? = none
   for tablet in shelf {
@@ -58,8 +62,11 @@ pub spec fn rests_on(hearing: Hearing, shelf: [Tablet]) -> Bool {
 
 spec fn is_borne_out(hearing: Hearing) -> Bool {
   match hearing.offence {
+    :differs_from_memoir => hearing.discrepancy is some(other) and other.tablet.is_memoir()
     :differs_from_copy => hearing.discrepancy is some(other) and other.tablet.colophon() is not none
-    :differs_from_annal => hearing.discrepancy is some(other) and other.tablet.colophon() is none
+    :differs_from_annal => hearing.discrepancy is some(other)
+      and other.tablet.colophon() is none
+      and not other.tablet.is_memoir()
     :slur => hearing.account.doer == hearing.king.person and hearing.account.outcome == :failure
     :miscount => hearing.has_absurd_number
   }
@@ -95,6 +102,34 @@ spec fn is_undisputed(account: Account, shelf: [Tablet]) -> Bool {
   }
 }
 
+pub spec fn has_no_open_memoir(shelf: [Tablet], closed: [Story]) -> Bool {
+  every tablet in shelf {
+    if tablet.account() is some(account) and is_belied(tablet, shelf) { closed.has(account.story) }
+  }
+}
+
+// It's an inscription in the palace, and a memoir on the shelf tells its story differently.
+spec fn is_belied(tablet: Tablet, shelf: [Tablet]) -> Bool {
+  tablet.place == :palace
+    and tablet.colophon() is not none
+    and tablet.account() is some(account)
+    and any other in shelf { belies(other, account) }
+}
+
+spec fn belies(memoir: Tablet, account: Account) -> Bool {
+  memoir.is_memoir()
+    and memoir.account() is some(other)
+    and any part: Part { differ_on(account, other, part) }
+}
+
+pub spec fn cites_the_first_memoir(hearing: Hearing, shelf: [Tablet]) -> Bool {
+  every tablet in shelf {
+    if belies(tablet, hearing.account) {
+      hearing.cited_memoir() is some(cited) and cited.number <= tablet.number
+    }
+  }
+}
+
 fn examine(king: King, tablet: Tablet, shelf: [Tablet]) -> Hearing? {
   claim if result is some(hearing) {
     hearing.king == king and hearing.tablet == tablet and tablet.account() == hearing.account
@@ -103,11 +138,15 @@ fn examine(king: King, tablet: Tablet, shelf: [Tablet]) -> Hearing? {
   }
 
   claim if result is some(hearing) and shelf.has(tablet) { rests_on(hearing, shelf) }
+  claim if result is some(hearing) { cites_the_first_memoir(hearing, shelf) }
+  claim if is_belied(tablet, shelf) { result?.offence == :differs_from_memoir }
 
   if tablet.place != :palace { return none }
   account = try tablet.account()
-  discrepancy = find_discrepancy(account, shelf)
-  offence: Offence = if discrepancy?.tablet.colophon() is not none {
+  discrepancy = find_memoir(account, shelf) else find_discrepancy(account, shelf)
+  offence: Offence = if discrepancy?.tablet.is_memoir() == true {
+    :differs_from_memoir
+  } else if discrepancy?.tablet.colophon() is not none {
     :differs_from_copy
   } else if account.tells(king.person, :failure) {
     :slur
@@ -124,6 +163,25 @@ fn examine(king: King, tablet: Tablet, shelf: [Tablet]) -> Hearing? {
   Hearing { king, tablet, account, colophon, has_absurd_number, offence, discrepancy }
 }
 
+// The lowest-numbered memoir that tells the story differently.
+fn find_memoir(account: Account, shelf: [Tablet]) -> Discrepancy? {
+  claim if result is some(other) { other.tablet.is_memoir() and is_real(other, account, shelf) }
+  claim every tablet in shelf {
+    if belies(tablet, account) {
+      result is some(other) and other.tablet.number <= tablet.number
+    }
+  }
+
+  var first: Discrepancy? = none
+  for tablet in shelf {
+    if not tablet.is_memoir() { continue }
+    found = discrepancy_with(account, tablet) else continue
+    if not (first is some(other) and other.tablet.number <= tablet.number) { first = found }
+  }
+
+  first
+}
+
 // A copy is numbered before the annal of the same event, so it's found first.
 fn find_discrepancy(account: Account, shelf: [Tablet]) -> Discrepancy? {
   claim if result is some(other) {
@@ -133,12 +191,15 @@ fn find_discrepancy(account: Account, shelf: [Tablet]) -> Discrepancy? {
   }
 
   for tablet in shelf {
-    other = tablet.account() else continue
-    part = account.conflict_with(other) else continue
-    return Discrepancy { tablet, account: other, part }
+    if discrepancy_with(account, tablet) is some(found) { return found }
   }
 
   none
+}
+
+fn discrepancy_with(account: Account, tablet: Tablet) -> Discrepancy? {
+  other = try tablet.account()
+  Discrepancy { tablet, account: other, part: try account.conflict_with(other) }
 }
 
 pub type Answer = deny | plead | confess
@@ -146,20 +207,29 @@ pub type Answer = deny | plead | confess
 pub table Ruling | points: Int {
   vindicated     | 1
   excused        | 0
+  forsworn       | 0
   doubted        | -1
   confessed      | -2
   insulted       | -3
   caught         | -3
+  spared         | -3
 }
 
 // The king under whom the tablet got its present words.
 pub fn Hearing.last_patron(self) -> King { @colophon.recut_under else @colophon.cut_under }
+
+// The memoir that the question is about, if it's about one.
+pub fn Hearing.cited_memoir(self) -> Tablet? {
+  if @offence == :differs_from_memoir { @discrepancy?.tablet } else { none }
+}
 
 // The king goes by the tablet alone, since he can't know who is telling the truth.
 pub fn Hearing.ruling_on(self, answer: Answer) -> Ruling {
   is_recut = @colophon.recut_under is not none
   looks_sound = not is_recut and not @has_absurd_number
   match answer {
+    :deny if @offence == :differs_from_memoir => :forsworn
+    :plead if @offence == :differs_from_memoir => :spared
     :deny => if @offence == :differs_from_annal and looks_sound { :vindicated } else { :caught }
     :plead if succession.reveres(@king, @last_patron().person) => :insulted
     :plead => if is_recut { :excused } else { :doubted }

@@ -114,7 +114,7 @@ pub fn question(hearing: Hearing) -> Text {
   match hearing.offence {
     :slur => "'Read me that name again, scribe,' says {king}. 'Slowly.'"
     :miscount => "{king} lays the Great Survey beside it. 'Where did you keep them all, scribe?'"
-    :differs_from_copy | :differs_from_annal => {
+    :differs_from_memoir | :differs_from_copy | :differs_from_annal => {
       other = hearing.discrepancy else panic("these offences come from a discrepancy")
       (some(ours), some(theirs)) = (
         hearing.account.says(other.part),
@@ -129,13 +129,22 @@ pub fn question(hearing: Hearing) -> Text {
 }
 
 pub fn answers(hearing: Hearing) -> Text {
-  [
-    "  deny      stand by it. Only a foreign annal can be faced down, and only",
-    "            by a tablet with no recutting and no impossible number",
-    "  plead     say that {hearing.last_patron().title()} made you do it. Recutting bears you out, but",
-    "            never say it of a king's own father or grandfather",
-    "  confess   swear to the truth, on a tablet for the temple (-2 favour)",
-  ].join("\n")
+  excuses = if hearing.offence == :differs_from_memoir {
+    [
+      "  deny      swear that the memoir is a forgery. It costs nothing, but the",
+      "            historian will find your oath",
+      "  plead     own up to the memoir, and beg for mercy (-3 favour)",
+    ].join("\n")
+  } else {
+    [
+      "  deny      stand by it. Only a foreign annal can be faced down, and only",
+      "            by a tablet with no recutting and no impossible number",
+      "  plead     say that {hearing.last_patron().title()} made you do it. Recutting bears you out, but",
+      "            never say it of a king's own father or grandfather",
+    ].join("\n")
+  }
+
+  "{excuses}\n  confess   swear to the truth, on a tablet for the temple (-2 favour)"
 }
 
 pub fn ruling_text(hearing: Hearing, ruling: Ruling) -> Text {
@@ -145,10 +154,12 @@ pub fn ruling_text(hearing: Hearing, ruling: Ruling) -> Text {
     :vindicated =>
       "You ask who is likelier to lie, a king or a foreigner. {envoy_fate(hearing.king)}"
     :excused => "{king} runs a thumb over the chisel marks. 'That is {patron} all over.'"
+    :forsworn => "You have never seen such handwriting. The priests file your oath."
     :doubted => "'I see no sign of a struggle,' says {king}, but lets it pass."
     :confessed => "You tell it as it was. The priests seal it up in the temple, with tongs."
     :insulted => "'You are calling {patron} a liar,' says {king}. 'My own flesh and blood.'"
     :caught => "{king} looks at the tablet, and at you, and at the tablet. Someone fetches a guard."
+    :spared => "{king} lets you keep your head, and has your desk moved to the corridor."
   }
 }
 

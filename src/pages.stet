@@ -106,6 +106,7 @@ pub fn kind(tablet: Tablet) -> Text {
   match tablet.writing {
     :survey(_) => "the Great Survey"
     :epitaph(person, _) => "{person.title}'s epitaph"
+    :oath(_) => "an oath"
     :report(report) => match report.source {
       :inscription(_) if tablet.place is :abroad(_) => "a copy"
       :inscription(colophon) if colophon.recut_under is not none => "a recut inscription"
@@ -144,6 +145,9 @@ pub fn tablet_page(tablet: Tablet) -> Text {
     :report(report) => "{title}:\n{report_page(report)}"
     :epitaph(person, life) => {
       "{title}:\n{quoted("Here lies {person.title}, born in {life.born}, dead in {life.died}.")}"
+    }
+    :oath(against) => {
+      "{title}:\n{quoted("I, the scribe, swear that tablet {against} is a forgery.")}"
     }
     :survey(survey) => {
       lines = Measure.all.map(measure => {

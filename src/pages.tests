@@ -1,6 +1,6 @@
 import ./people { Life }
 import ./reviewer { flat }
-import ./samples { inscribed, memoir, parade, reporting, retreat, survey }
+import ./samples { inscribed, memoir, oath, parade, reporting, retreat, survey }
 import ./tablets { Colophon, Source }
 
 fn page(tablet: Tablet) -> Text { flat(tablet_page(tablet)) }
@@ -36,6 +36,12 @@ test "the dates and limits that she cites can be read on their tablets" {
   tomb = Tablet { number: 9, place: :tomb, writing: :epitaph(:belu, Life { born: 96, died: 121 }) }
   expect page(tomb).ends_with("Here lies Belu, born in 96, dead in 121.")
   expect reviewer.numbers_in(page(survey)) == [1, 60_000, 20_000, 90_000, 800, 3_000]
+}
+
+test "an oath names its memoir, and no event" {
+  expect page(oath(9, 2))
+    == "Tablet 9, in the temple, an oath: I, the scribe, swear that tablet 2 is a forgery."
+  expect catalogue([oath(9, 2)]) == "   9  in the temple     an oath"
 }
 
 test "a draft shows its inscription, and lists its parts" {

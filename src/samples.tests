@@ -25,6 +25,10 @@ pub fn inscribed(number: Int, account: Account, place: Place = :palace) -> Table
   reporting(number, place, :inscription(Colophon { cut_under: :ashmu }), account)
 }
 
+pub fn oath(number: Int, against: Int) -> Tablet {
+  Tablet { number, place: :temple, writing: :oath(against) }
+}
+
 pub fn memoir(number: Int, account: Account, place: Place = :floor) -> Tablet {
   reporting(number, place, :memoir, account)
 }

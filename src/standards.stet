@@ -133,7 +133,7 @@ pub spec fn proves_impossible(objection: Objection, account: Account, part: Part
       and limit == survey.limit(account.story.wording().measure)
       and account.count is some(count)
       and count > limit
-    :report(_) => false
+    :report(_) | :oath(_) => false
   }
 }
 

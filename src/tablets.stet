@@ -30,7 +30,8 @@ pub fn Survey.limit(self, measure: Measure) -> Int {
   }
 }
 
-pub type Writing = report(Report) | survey(Survey) | epitaph(Person, Life)
+// An oath swears that the memoir with this tablet number is a forgery.
+pub type Writing = report(Report) | survey(Survey) | epitaph(Person, Life) | oath(against: Int)
 
 pub data Tablet { number: Int, place: Place, writing: Writing }
 
