@@ -6,7 +6,7 @@ import ./stories { Story }
 import ./succession { Basis }
 import ./tablets { City, Colophon, Report, Tablet }
 import ./hearings { Answer, Hearing, Ruling }
-import ./historian { Finding }
+import ./historian { History }
 import ./orders { Order, Response }
 import ./people { King, Person, life_of }
 import ./ruin { Ruin }
@@ -234,10 +234,15 @@ pub fn Court.end_age(edit self, all_events: [Event]) {
   }
 }
 
-pub fn Court.history(self, losses: Ruin) -> List<Finding> {
+pub fn Court.history(self, losses: Ruin) -> History {
   // Nothing but the survivors can sway her, and she quotes nothing else.
   claim result == historian.study(losses.survivors(@archive.tablets))
-  claim every finding in result {
+  claim every memoir in result.memoirs { has_survived(@archive, losses, memoir) }
+  claim every doubt in result.doubts {
+    has_survived(@archive, losses, doubt.memoir) and has_survived(@archive, losses, doubt.source)
+  }
+
+  claim every finding in result.findings {
     (every witness in finding.witnesses { has_survived(@archive, losses, witness.tablet) })
       and every rejection in finding.rejections {
         has_survived(@archive, losses, rejection.objection.source)

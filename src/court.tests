@@ -120,7 +120,7 @@ test "any answer closes the matter of a memoir, and only a denial files an oath"
 
 // The numbers of the tablets from which the historian learns of the first event.
 fn sources(court: Court, losses: Ruin) -> List<Int> {
-  court.history(losses)[0].witnesses.map(witness => witness.tablet.number)
+  court.history(losses).findings[0].witnesses.map(witness => witness.tablet.number)
 }
 
 test "the historian has nothing that was smashed, lost, or in the lost city" {
@@ -181,8 +181,9 @@ test "in any game, the printed book names the source for each rejection" (
   rest: List<Whim>,
 ) {
   court = played(seed, rest + [first])
-  findings = court.history(ruin.draw(seed, court.archive.tablets))
-  chapters = monograph.write(findings).split_text("--- Year ").list()[1..]
+  history = court.history(ruin.draw(seed, court.archive.tablets))
+  findings = history.findings
+  chapters = monograph.write(history).split_text("--- Year ").list()[1..]
   expect chapters.size == findings.size
   for index, finding in findings {
     bullets =
@@ -200,7 +201,7 @@ test "in any game, the printed book names the source for each rejection" (
 
 test "an honest scribe is believed in full, if every tablet survives" (seed: Int) {
   court = played(seed, [Whim { edits: [], answer: :deny }])
-  findings = historian.study(court.archive.tablets)
+  findings = historian.study(court.archive.tablets).findings
   for index, event in events.draw(seed) {
     expect findings[index].believed == event.truth
     for rejection in findings[index].rejections {

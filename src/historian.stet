@@ -2,6 +2,7 @@
 import ./accounts { Account, Part, Statement }
 import ./people
 import ./standards {
+  catches_out, cites_the_first_doubt, doubts_for_cause, is_first_to_catch_out, lists_the_memoirs,
   believes_nothing_impossible, believes_only_tablets, cites_for_every_rejection,
   drops_nothing_in_silence, is_credible, is_possible, is_sound, proves_impossible,
   sides_with_the_better_tablet, takes_a_recutting_only_on_merit, testifies, worth,
@@ -12,7 +13,15 @@ import ./tablets { Report, Tablet }
 const age_of_deeds = 12
 
 // How far she trusts a tablet, from the least to the most.
-pub type Trust = discredited | recut | official | foreign | candid | trusted_memoir | private
+pub type Trust =
+  | discredited
+  | doubted_memoir
+  | recut
+  | official
+  | foreign
+  | candid
+  | trusted_memoir
+  | private
 
 // Why a statement can't stand.
 pub type Ground =
@@ -33,17 +42,69 @@ pub data Rejection { witness: Witness, part: Part, objection: Objection }
 // What she makes of one event. A part that's left out of `believed` is one that she doesn't know.
 pub data Finding { believed: Account, witnesses: List<Witness>, rejections: List<Rejection> }
 
-// One finding for each event that's mentioned on the shelf, in order of date.
-pub fn study(shelf: [Tablet]) -> List<Finding> {
+// A memoir that's caught out, and the lowest-numbered tablet that catches it.
+pub data Doubt { memoir: Tablet, source: Tablet }
+
+// There's one finding for each event that's mentioned on the shelf, in order of date.
+pub data History { memoirs: List<Tablet>, doubts: List<Doubt>, findings: List<Finding> }
+
+// The doubt that her book gives.
+pub fn History.first_doubt(self) -> Doubt? { @doubts.min_by(doubt => doubt.memoir.number) }
+
+pub fn study(shelf: [Tablet]) -> History {
   claim never uses people.life_of
-  claim every finding in result { is_sound(shelf, finding) }
+  claim lists_the_memoirs(shelf, result.memoirs)
+  claim doubts_for_cause(shelf, result.doubts)
+  claim cites_the_first_doubt(shelf, result.first_doubt())
+  claim every finding in result.findings { is_sound(shelf, finding) }
   claim every tablet in shelf {
     if tablet.account() is some(account) {
-      any finding in result { finding.believed.blank() == account.blank() }
+      any finding in result.findings { finding.believed.blank() == account.blank() }
     }
   }
 
-  topics(shelf).map(topic => investigate(shelf, topic))
+  History {
+    memoirs: shelf.filter(tablet => tablet.is_memoir()),
+    doubts: find_doubts(shelf),
+    findings: topics(shelf).map(topic => investigate(shelf, topic)),
+  }
+}
+
+fn find_doubts(shelf: [Tablet]) -> List<Doubt> {
+  claim doubts_for_cause(shelf, result)
+
+  var doubts = List<Doubt>()
+  for memoir in shelf {
+    source = first_to_expose(shelf, memoir) else continue
+    doubts.push(Doubt { memoir, source })
+  }
+
+  doubts
+}
+
+fn first_to_expose(shelf: [Tablet], memoir: Tablet) -> Tablet? {
+  claim if result is some(source) {
+    is_first_to_catch_out(shelf, source, memoir)
+  } else {
+    every source in shelf { not catches_out(source, memoir) }
+  }
+
+  shelf.filter(source => exposes(source, memoir)).min_by(source => source.number)
+}
+
+fn exposes(source: Tablet, memoir: Tablet) -> Bool {
+  claim result == catches_out(source, memoir)
+
+  :report(Report { account, source: :memoir }) = memoir.writing else return false
+  match source.writing {
+    :survey(_) | :epitaph(_, _) =>
+      Part.all.any(part => rules_out(source, account, part) is not none)
+    :oath(against) => against == memoir.number
+    :report(report) => match report.source {
+      :receipt | :confession | :memoir => account.conflict_with(report.account) is not none
+      :inscription(_) | :annal => false
+    }
+  }
 }
 
 // A topic is a blank account, which has only a story and a year.
@@ -113,7 +174,7 @@ fn trust_in(shelf: [Tablet], report: Report) -> Trust {
     :inscription(colophon) if colophon.recut_under is not none => :recut
     :inscription(_) => if report.account.has_mishap { :candid } else { :official }
     :annal => :foreign
-    :memoir => :trusted_memoir
+    :memoir => if find_doubts(shelf).is_empty() { :trusted_memoir } else { :doubted_memoir }
     :receipt | :confession => :private
   }
 }

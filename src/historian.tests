@@ -1,5 +1,5 @@
 import ./people { Life }
-import ./samples { hunt, inscribed, memoir, parade, reporting, retreat, survey }
+import ./samples { hunt, inscribed, memoir, oath, parade, reporting, retreat, survey }
 import ./tablets { Colophon }
 
 const annal = reporting(5, :abroad(:qarn), :annal, Account { ..retreat, count: none })
@@ -10,16 +10,16 @@ const belu_tomb = Tablet {
   writing: :epitaph(:belu, Life { born: 96, died: 121 }),
 }
 
-fn belief(shelf: [Tablet]) -> Account { study(shelf)[0].believed }
+fn belief(shelf: [Tablet]) -> Account { study(shelf).findings[0].believed }
 
 // Each rejection, as the tablet that's rejected, the tablet that's cited, and the ground.
 fn citations(shelf: [Tablet]) -> List<(Int, Int, Ground)> {
-  study(shelf).flat_map(finding => finding.rejections).map(rejection => {
+  study(shelf).findings.flat_map(finding => finding.rejections).map(rejection => {
     (rejection.witness.tablet.number, rejection.objection.source.number, rejection.objection.ground)
   })
 }
 
-expect study([survey, belu_tomb]).is_empty()
+expect study([survey, belu_tomb]).findings.is_empty()
 
 test "a lie that nothing contradicts is believed" {
   expect belief([survey, inscribed(2, parade)]) == parade
@@ -88,6 +88,37 @@ test "she knows dates and limits only from tablets that she has" {
 
 test "events are told apart, and put in order" {
   shelf = [inscribed(2, hunt), inscribed(3, retreat)]
-  expect study(shelf).map(finding => finding.believed) == [retreat, hunt]
+  expect study(shelf).findings.map(finding => finding.believed) == [retreat, hunt]
   expect citations(shelf).is_empty()
+}
+
+// The memoir that she cites as caught out, and the tablet that catches it.
+fn doubt(shelf: [Tablet]) -> (Int, Int)? {
+  study(shelf).first_doubt().map(doubt => (doubt.memoir.number, doubt.source.number))
+}
+
+const diary = memoir(4, parade)
+const precocious = memoir(4, Account { ..parade, doer: :belu })
+
+test doubt {
+  [survey, inscribed(2, retreat), diary, annal, belu_tomb] => none
+  [survey, memoir(4, Account { ..parade, count: 60_000 })] => none
+  [survey, memoir(4, Account { ..parade, count: 60_001 })] => (4, 1)
+  [precocious]                                         => none
+  [precocious, belu_tomb]                              => (4, 9)
+  [precocious, oath(8, 4), belu_tomb]                  => (4, 8)
+  [diary, oath(8, 2)]                                  => none
+  [diary, reporting(6, :rubbish_pit, :receipt, retreat)] => (4, 6)
+  [diary, reporting(6, :temple, :confession, retreat)] => (4, 6)
+  [diary, memoir(6, retreat)]                          => (4, 6)
+  [diary, memoir(6, Account { ..parade, doer: none, has_mishap: true })] => none
+  [diary, memoir(6, hunt), oath(7, 6), oath(8, 4)]     => (4, 8)
+}
+
+test "a doubt about one event puts every memoir below a recut tablet, and above an absurd one" {
+  caught = [survey, diary, memoir(6, hunt), oath(7, 6)]
+  recut = Colophon { cut_under: :ashmu, recut_under: :belu }
+  expect belief(caught + [reporting(8, :palace, :inscription(recut), retreat)]) == retreat
+  expect belief([inscribed(2, Account { ..retreat, count: 60_001 })] + caught).outcome == :triumph
+  expect belief(caught) == parade
 }

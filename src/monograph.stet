@@ -1,22 +1,43 @@
 // The historian's book, written from her findings alone.
 import ./accounts { Account, Outcome, Statement }
-import ./historian { Finding, Rejection, Trust }
+import ./historian { Doubt, Finding, History, Rejection, Trust }
 import ./inscriptions
 import ./pages
 import ./people { Person }
 import ./prose
 import ./tablets { Tablet }
 
-pub fn write(findings: [Finding]) -> Text {
+pub fn write(history: History) -> Text {
   claim never uses people.life_of
-  claim before chapter(written) { findings.has(written) }
-  claim every finding in findings { chapter(finding) called }
+  claim before chapter(written) { history.findings.has(written) }
+  claim every finding in history.findings { chapter(finding) called }
+  claim before on_memoirs(listed, doubt) {
+    listed == history.memoirs and doubt == history.first_doubt()
+  }
+
+  claim if history.memoirs.is_empty() { on_memoirs never called } else { on_memoirs called }
 
   var sections: List<Text> = [pages.banner("THE KINGS OF UMMARA, by Dr. Ione Parrish")]
-  for finding in findings { sections.push(chapter(finding)) }
+  if not history.memoirs.is_empty() {
+    sections.push(on_memoirs(history.memoirs, history.first_doubt()))
+  }
+
+  for finding in history.findings { sections.push(chapter(finding)) }
   sections.push(pages.heading("Conclusion"))
-  sections.push("\n{prose.wrapped(conclusion(findings))}")
+  sections.push("\n{prose.wrapped(conclusion(history))}")
   sections.join("\n")
+}
+
+fn on_memoirs(memoirs: [Tablet], doubt: Doubt?) -> Text {
+  verdict: Text = if doubt is some(Doubt { memoir, source }) {
+    "I have my doubts, since {pages.citation(memoir)} cannot be squared with {pages.citation(source)}."
+  } else {
+    "I find no cause for doubt."
+  }
+
+  listed = tablet_list(memoirs.map(memoir => memoir.number))
+  paragraph = prose.wrapped("The scribe speaks in private on {listed}. {verdict}")
+  "{pages.heading("The memoirs")}\n\n{paragraph}"
 }
 
 fn chapter(finding: Finding) -> Text {
@@ -96,17 +117,20 @@ fn claimed(statement: Statement) -> Text {
 
 // Why she prefers one tablet to another.
 table preference(rejected: Trust, preferred: Trust) -> Str {
-  :discredited | :discredited    => "of two fantasies I take the earlier"
-  :discredited | _               => "I trust least a text that asserts the impossible"
-  :recut       | _               => "I know a chisel mark when I see one"
-  _            | :private        => "that was not written to impress anyone"
-  _            | :trusted_memoir => "nobody lies to a diary"
-  _            | :candid         => "a scribe who admits the mishap has earned my trust"
-  _            | :foreign        => "foreigners had no king of Ummara to please"
-  _            | _               => "it is the earlier"
+  :discredited    | :discredited    => "of two fantasies I take the earlier"
+  :discredited    | _               => "I trust least a text that asserts the impossible"
+  :doubted_memoir | :doubted_memoir => "it is the earlier"
+  :doubted_memoir | _               => "the memoirs are not to be relied on"
+  :recut          | _               => "I know a chisel mark when I see one"
+  _               | :private        => "that was not written to impress anyone"
+  _               | :trusted_memoir => "nobody lies to a diary"
+  _               | :candid         => "a scribe who admits the mishap has earned my trust"
+  _               | :foreign        => "foreigners had no king of Ummara to please"
+  _               | _               => "it is the earlier"
 }
 
-fn conclusion(findings: [Finding]) -> Text {
+fn conclusion(history: History) -> Text {
+  findings = history.findings
   if findings.is_empty() {
     return "Nothing ever happened in Ummara. It must have been lovely."
   }
@@ -125,7 +149,7 @@ fn conclusion(findings: [Finding]) -> Text {
     none => "I cannot pin a single failure on anyone."
   }
 
-  "{hero} {fool} {on_scribe(findings)}"
+  "{hero} {fool} {on_scribe(findings, history.doubts)}"
 }
 
 fn best_known_for(believed: [Account], outcome: Outcome) -> Person? {
@@ -136,13 +160,15 @@ fn best_known_for(believed: [Account], outcome: Outcome) -> Person? {
 
 fn is_scribes_work(tablet: Tablet) -> Bool { tablet.colophon() is not none or tablet.is_memoir() }
 
-fn on_scribe(findings: [Finding]) -> Text {
+fn on_scribe(findings: [Finding], doubts: [Doubt]) -> Text {
   inscribed = findings.count(finding => {
     finding.witnesses.any(witness => is_scribes_work(witness.tablet))
   })
 
+  // An oath can catch out a memoir without her rejecting a word of it.
   caught = findings.count(finding => {
     finding.rejections.any(rejection => is_scribes_work(rejection.witness.tablet))
+      or finding.witnesses.any(witness => doubts.any(doubt => doubt.memoir == witness.tablet))
   })
 
   if inscribed == 0 {

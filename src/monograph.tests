@@ -1,6 +1,6 @@
 import ./people { Life }
 import ./reviewer
-import ./samples { inscribed, memoir, parade, reporting, retreat, survey }
+import ./samples { inscribed, memoir, oath, parade, reporting, retreat, survey }
 import ./tablets { Colophon, Source, Tablet }
 
 fn book(shelf: [Tablet]) -> Text { write(historian.study(shelf)).words().list().join(" ") }
@@ -77,6 +77,7 @@ data Telling {
   figure: Figure,
   has_mishap: Bool,
   source: Source,
+  is_denied: Bool,
 }
 
 test "a reviewer finds no fault in the book, whatever tablets survive" (
@@ -100,6 +101,10 @@ test "a reviewer finds no fault in the book, whatever tablets survive" (
     shelf.push(reporting(index + 3, :palace, told.source, account))
   }
 
+  for index, told in tellings {
+    if told.is_denied { shelf.push(oath(tellings.size + index + 3, index + 3)) }
+  }
+
   if has_epitaph {
     shelf.push(Tablet {
       number: 2,
@@ -108,8 +113,8 @@ test "a reviewer finds no fault in the book, whatever tablets survive" (
     })
   }
 
-  findings = historian.study(shelf)
-  expect reviewer.review(write(findings), shelf) == findings.map(finding => finding.believed)
+  history = historian.study(shelf)
+  expect reviewer.review(write(history), shelf) == history.findings.map(finding => finding.believed)
 }
 
 fn reason(rejected: Source, preferred: Source, has_mishap: Bool) -> Text {
@@ -156,4 +161,23 @@ test "her conclusion counts a memoir as the scribe's work" {
   expect book([memoir(2, retreat)]).contains("never caught the court's scribe")
   receipt = reporting(3, :rubbish_pit, :receipt, Account { ..parade.blank(), doer: :pim })
   expect book([memoir(2, parade), receipt]).contains("out on 1 event of 1.")
+}
+
+test "she doesn't doubt a memoir for its oath, and then call the scribe honest" {
+  text = book([memoir(2, retreat, :abroad(:tesh)), oath(3, 2)])
+  expect text.contains("tablet 2 (a memoir in Tesh) cannot be squared with tablet 3 (an oath).")
+  expect not text.contains("I reject") and text.contains("out on 1 event of 1.")
+}
+
+test "two memoirs that differ are both doubted, and she takes the earlier" {
+  text = book([memoir(2, retreat), memoir(3, parade)])
+  expect text.contains("The scribe speaks in private on tablets 2 and 3. I have my doubts")
+  expect text.contains(
+    "tablet 2 (a memoir under a floor) calls it a failure, and it is the earlier"
+  )
+}
+
+test "an impossible memoir loses as any impossible tablet does" {
+  text = book([survey, memoir(2, Account { ..parade, count: 60_001 }), inscribed(3, retreat)])
+  expect text.contains("calls it a failure, and I trust least a text that asserts the impossible")
 }

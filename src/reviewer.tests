@@ -35,8 +35,8 @@ pub fn account_in(text: Str, story: Story, year: Int) -> Account {
   }
 }
 
-// Holds the book to rules 3, 4 and 5 of NOTES.md, and to its own word. Returns the beliefs that it
-// prints.
+// Holds the book to rules 3, 4, 5, 8 and 9 of NOTES.md, and to its own word. Returns the beliefs
+// that it prints.
 pub fn review(book: Str, survivors: [Tablet]) -> List<Account> {
   text = flat(book)
   chapters = text.cut_text("--- Conclusion").0.split_text("--- Year ").list()[1..]
@@ -44,8 +44,47 @@ pub fn review(book: Str, survivors: [Tablet]) -> List<Account> {
   told = Set.of(survivors.filter_map(tablet => tablet.account()?.story))
   expect Set.of(beliefs.map(belief => belief.story)) == told and beliefs.size == told.size
   expect beliefs.map(belief => belief.year).is_sorted()
+  review_memoirs(text.cut_text("--- Year ").0, survivors)
   review_conclusion(following(text, "--- Conclusion"), beliefs, survivors)
   beliefs
+}
+
+fn review_memoirs(preface: Str, survivors: [Tablet]) {
+  memoirs = survivors.filter(tablet => is_memoir(tablet))
+  expect preface.contains("--- The memoirs ---") == not memoirs.is_empty()
+  if memoirs.is_empty() { return }
+  (listed, some(verdict)) = following(preface, "speaks in private on ").cut_text(". ")
+    else panic("she gives no verdict: {preface}")
+  expect numbers_in(listed) == memoirs.map(memoir => memoir.number)
+  if caught_memoirs(survivors).min_by(memoir => memoir.number) is some(first) {
+    expect verdict.starts_with("I have my doubts")
+    expect numbers_in(verdict) == [first.number, catchers(first, survivors).sorted()[0]]
+  } else {
+    expect verdict.trim() == "I find no cause for doubt."
+  }
+}
+
+fn is_memoir(tablet: Tablet) -> Bool { tablet.report()?.source == :memoir }
+
+fn caught_memoirs(survivors: [Tablet]) -> List<Tablet> {
+  survivors.filter(tablet => is_memoir(tablet) and not catchers(tablet, survivors).is_empty())
+}
+
+// The numbers of the tablets that catch this memoir out.
+fn catchers(memoir: Tablet, survivors: [Tablet]) -> List<Int> {
+  account = memoir.account() else panic("a memoir tells of an event")
+  survivors
+    .filter(other => {
+      is_private = other.report()?.source is some(:receipt | :confession | :memoir)
+      other.writing == :oath(memoir.number) or Part.all.any(part => {
+        statement = account.says(part) else return false
+        theirs = other.account() else return disproof(other, statement, account) is not none
+        is_private
+          and theirs.story == account.story
+          and (theirs.says(part) else statement) != statement
+      })
+    })
+    .map(other => other.number)
 }
 
 fn review_conclusion(conclusion: Str, beliefs: [Account], survivors: [Tablet]) {
@@ -64,6 +103,7 @@ fn review_conclusion(conclusion: Str, beliefs: [Account], survivors: [Tablet]) {
   inscribed = beliefs.filter(belief => carved.any(account => account.story == belief.story))
   caught = inscribed.count(belief => {
     carved.any(account => account.story == belief.story and not bears_out(belief, account))
+      or caught_memoirs(survivors).any(memoir => memoir.account()?.story == belief.story)
   })
 
   has_confession = survivors.any(tablet => tablet.report()?.source == :confession)
@@ -142,6 +182,7 @@ fn review_evidence(evidence: Str, cited: Tablet, rejected: Statement, part: Part
 fn is_true_reason(reason: Str, rejected: Tablet, cited: Tablet, survivors: [Tablet]) -> Bool {
   is_earlier = (is_recut(cited), cited.number) < (is_recut(rejected), rejected.number)
   source = cited.report()?.source
+  has_doubts = not caught_memoirs(survivors).is_empty()
   match reason {
     "of two fantasies I take the earlier" => {
       is_fantasy(rejected, survivors) and is_fantasy(cited, survivors) and is_earlier
@@ -156,7 +197,16 @@ fn is_true_reason(reason: Str, rejected: Tablet, cited: Tablet, survivors: [Tabl
     }
     "foreigners had no king of Ummara to please" => source == :annal
     "nobody lies to a diary" => {
-      source == :memoir and not is_recut(rejected) and not is_fantasy(rejected, survivors)
+      source == :memoir
+        and not has_doubts
+        and not is_recut(rejected)
+        and not is_fantasy(rejected, survivors)
+    }
+    "the memoirs are not to be relied on" => {
+      is_memoir(rejected)
+        and has_doubts
+        and source != :memoir
+        and not is_fantasy(rejected, survivors)
     }
     "it is the earlier" => is_earlier
     else => panic("he doesn't know this reason: {reason}")

@@ -51,8 +51,8 @@ fn Session.run(edit self) {
     losses == ruin.draw(old @seed, court.archive.tablets)
   }
 
-  claim before monograph.write(findings) {
-    last Court.history returned studied and findings == studied
+  claim before monograph.write(history) {
+    last Court.history returned studied and history == studied
   }
 
   claim if succeeds { Session.serve called and monograph.write called }
@@ -62,11 +62,11 @@ fn Session.run(edit self) {
   held = @court.archive.tablets
   losses = ruin.draw(@seed, held)
   say(narration.excavation(losses.lost_city, losses.survivors(held).size, held.size))
-  findings = @court.history(losses)
-  Console.print(monograph.write(findings))
+  history = @court.history(losses)
+  Console.print(monograph.write(history))
   @haunt_the_library() catch Quit(_) { return }
   truths = @events.map(event => event.truth)
-  Console.print(reckoning.write(truths, findings, @court.has_dismissed_scribe()))
+  Console.print(reckoning.write(truths, history.findings, @court.has_dismissed_scribe()))
 }
 
 // Lets the player check her citations, until they ask for the truth.

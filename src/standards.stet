@@ -1,7 +1,7 @@
 // The standards that the historian's findings are proved to meet. They are written from the rules
 // in NOTES.md, and call none of her code.
-import ./accounts { Account, Part }
-import ./historian { Finding, Objection, Rejection, Witness }
+import ./accounts { Account, Part, differ_on }
+import ./historian { Doubt, Finding, Objection, Rejection, Witness }
 import ./tablets { Tablet }
 
 pub spec fn is_sound(shelf: [Tablet], finding: Finding) -> Bool {
@@ -91,12 +91,13 @@ pub spec fn worth(shelf: [Tablet], tablet: Tablet) -> Int {
   account = report.account
   if not is_possible(shelf, account, :name) or not is_possible(shelf, account, :number) { return 0 }
   match report.source {
-    :receipt | :confession => 6
-    :memoir => 5
-    :inscription(colophon) if colophon.recut_under is none and account.has_mishap => 4
-    :annal => 3
-    :inscription(colophon) if colophon.recut_under is none => 2
-    :inscription(_) => 1
+    :receipt | :confession => 7
+    :memoir if not has_cause_for_doubt(shelf) => 6
+    :inscription(colophon) if colophon.recut_under is none and account.has_mishap => 5
+    :annal => 4
+    :inscription(colophon) if colophon.recut_under is none => 3
+    :inscription(_) => 2
+    :memoir => 1
   }
 }
 
@@ -150,5 +151,62 @@ pub spec fn is_possible(shelf: [Tablet], account: Account, part: Part) -> Bool {
       }
       else => true
     }
+  }
+}
+
+pub spec fn lists_the_memoirs(shelf: [Tablet], memoirs: [Tablet]) -> Bool {
+  (every memoir in memoirs { shelf.has(memoir) and memoir.is_memoir() }) and every tablet in shelf {
+    if tablet.is_memoir() { memoirs.has(tablet) }
+  }
+}
+
+// She has a doubt about each memoir that's caught out, and about no other.
+pub spec fn doubts_for_cause(shelf: [Tablet], doubts: [Doubt]) -> Bool {
+  (every doubt in doubts {
+    shelf.has(doubt.memoir) and is_first_to_catch_out(shelf, doubt.source, doubt.memoir)
+  })
+    and every memoir in shelf {
+      if is_caught_out(shelf, memoir) {
+        any doubt in doubts { doubt.memoir == memoir }
+      }
+    }
+}
+
+// She gives a doubt just if a memoir is caught out. It's about the lowest-numbered one that is.
+pub spec fn cites_the_first_doubt(shelf: [Tablet], cited: Doubt?) -> Bool {
+  doubt = cited else return not has_cause_for_doubt(shelf)
+  shelf.has(doubt.memoir)
+    and is_first_to_catch_out(shelf, doubt.source, doubt.memoir)
+    and every memoir in shelf {
+      if is_caught_out(shelf, memoir) { doubt.memoir.number <= memoir.number }
+    }
+}
+
+spec fn has_cause_for_doubt(shelf: [Tablet]) -> Bool {
+  any memoir in shelf { is_caught_out(shelf, memoir) }
+}
+
+spec fn is_caught_out(shelf: [Tablet], memoir: Tablet) -> Bool {
+  any source in shelf { catches_out(source, memoir) }
+}
+
+pub spec fn is_first_to_catch_out(shelf: [Tablet], source: Tablet, memoir: Tablet) -> Bool {
+  shelf.has(source) and catches_out(source, memoir) and every other in shelf {
+    if catches_out(other, memoir) { source.number <= other.number }
+  }
+}
+
+// Inscriptions and annals never catch a memoir out.
+pub spec fn catches_out(source: Tablet, memoir: Tablet) -> Bool {
+  memoir.is_memoir() and memoir.account() is some(account) and match source.writing {
+    :survey(survey) => {
+      account.count is some(count) and count > survey.limit(account.story.wording().measure)
+    }
+    :epitaph(person, life) => {
+      account.doer == person and not (life.born + 12 <= account.year <= life.died)
+    }
+    :report(report) => report.source is :receipt | :confession | :memoir
+      and any part: Part { differ_on(account, report.account, part) }
+    :oath(against) => against == memoir.number
   }
 }
