@@ -17,6 +17,18 @@ pub spec fn changes_only(number: Int, before: [Tablet], after: [Tablet]) -> Bool
     and every index, tablet in before { tablet.number == number or after[index] == tablet }
 }
 
+// All the older tablets but this one are as they were, and any new one is a memoir.
+pub spec fn revises_only(number: Int, before: [Tablet], after: [Tablet]) -> Bool {
+  before.size <= after.size
+    and (every index, tablet in before { tablet.number == number or after[index] == tablet })
+    and every index in before.size..after.size { after[index].is_memoir() }
+}
+
+// The older tablets are as they were, and any new one is a memoir.
+pub spec fn adds_only_memoirs(before: [Tablet], after: [Tablet]) -> Bool {
+  before.is_prefix_of(after) and every index in before.size..after.size { after[index].is_memoir() }
+}
+
 pub fn Archive.new() -> Archive { Archive {} }
 
 pub fn Archive.get(self, number: Int) -> Tablet? {

@@ -1,7 +1,9 @@
 // Reads what the player types.
 import ./accounts { Edit, Factor, Part }
 import ./hearings { Answer }
+import ./memoirs { Hideout }
 import ./people { Person }
+import ./tablets { City }
 
 // What can be done to the draft on the desk.
 pub type DeskCommand = change(Edit) | omit_all | truth | undo | carve
@@ -12,7 +14,14 @@ pub type Reply = obey | refuse | smash
 // What can be asked at any prompt.
 pub type Query = tablets | read(Int) | people | help
 
-pub type Command = desk(DeskCommand) | reply(Reply) | answer(Answer) | query(Query) | look | quit
+pub type Command =
+  | desk(DeskCommand)
+  | hide(Hideout)
+  | reply(Reply)
+  | answer(Answer)
+  | query(Query)
+  | look
+  | quit
 
 pub table ParseError | message: Str {
   unknown            | "That is not a thing that scribes do. Try `help`."
@@ -20,6 +29,7 @@ pub table ParseError | message: Str {
   bad_factor         | "Inflate by a whole number, 2 or more, as in `inflate 3`. Plain `inflate` is tenfold."
   bad_person         | "Credit whom? `people` lists them."
   bad_tablet         | "Read which tablet? Give its number, as in `read 1`."
+  bad_city           | "Smuggle it where? Tesh, Qarn or Ilvany."
 }
 
 pub fn parse(line: Str) -> Command {
@@ -39,6 +49,9 @@ pub fn parse(line: Str) -> Command {
     ["truth"] => :desk(:truth)
     ["undo"] => :desk(:undo)
     ["carve"] => :desk(:carve)
+    ["bury"] => :hide(:floor)
+    ["smuggle", word] => :hide(:abroad(City.from_name(word) else fail ParseError.bad_city))
+    ["smuggle", ..] => fail ParseError.bad_city
     ["obey"] => :reply(:obey)
     ["refuse"] => :reply(:refuse)
     ["smash"] => :reply(:smash)
@@ -68,6 +81,8 @@ test parse {
   "blame oum"       => change(:credit(:oum))
   "inflate"         => change(:inflate(10))
   "inflate 1,000"   => change(:inflate(1000))
+  "bury"            => :hide(:floor)
+  "SMUGGLE Qarn"    => :hide(:abroad(:qarn))
   ""                => :look
 }
 
@@ -78,5 +93,6 @@ test "a mistake says what was wrong" {
   expect parse(each("omit", "omit king")) fails :bad_part
   expect parse(each("credit", "credit me")) fails :bad_person
   expect parse(each("read", "read two")) fails :bad_tablet
+  expect parse(each("smuggle", "smuggle Babel", "smuggle tesh qarn")) fails :bad_city
   expect parse("carve it") fails :unknown
 }

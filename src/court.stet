@@ -7,6 +7,7 @@ import ./succession { Basis }
 import ./tablets { City, Colophon, Report, Tablet }
 import ./hearings { Answer, Hearing, Ruling }
 import ./historian { History }
+import ./memoirs { Hideout, Refusal }
 import ./orders { Order, Response }
 import ./people { King, Person, life_of }
 import ./ruin { Ruin }
@@ -23,21 +24,27 @@ pub type Court {
   pub readonly favour: Favour = first_favour,
   recorded: List<Story> = [],
   answered_for: List<Story> = [],
+  has_memoir_this_reign: Bool = false,
 }
   claim @archive.get(1) is some(first) and first.writing == :survey(events.survey)
   claim every tablet in @archive.tablets { is_kept_safe(tablet) }
   claim every method { keeps_what_left(old @archive.tablets, @archive.tablets) }
   claim every method except [answer] { @answered_for == old @answered_for }
+  claim every method except [crown, keep_memoir] {
+    @has_memoir_this_reign == old @has_memoir_this_reign
+  }
 
-// Nobody smashes the survey or sends it away, and confessions and oaths stay in the temple.
+// Nobody smashes the survey or sends it away, and confessions and oaths stay in the temple. A
+// memoir is never in the palace, where a king could have it changed.
 spec fn is_kept_safe(tablet: Tablet) -> Bool {
   (tablet.writing is not :survey(_) or tablet.place == :palace)
     and (tablet.report()?.source != :confession or tablet.place == :temple)
     and (tablet.writing is not :oath(_) or tablet.place == :temple)
+    and (not tablet.is_memoir() or tablet.place is :floor | :abroad(_))
 }
 
 pub fn Court.new() -> Court {
-  claim result.answered_for.is_empty()
+  claim result.answered_for.is_empty() and not result.has_memoir_this_reign
 
   var start = Archive.new()
   _ = start.add(:palace, :survey(events.survey))
@@ -98,6 +105,32 @@ fn Court.file_testimony(edit self, event: Event) {
   if event.testimony() is some((place, report)) { _ = @archive.add(place, :report(report)) }
 }
 
+// Cuts the draft as a secret memoir, and returns its tablet.
+pub fn Court.keep_memoir(edit self, draft: Account, hideout: Hideout) -> Tablet {
+  spec cost = if hideout == :floor { 3 } else { 1 }
+  claim fails == (draft.is_blank() or old @has_memoir_this_reign or old @favour <= cost)
+  claim if fails { identical(self, old self) }
+  claim if succeeds {
+    @archive.tablets == old @archive.tablets + [result]
+      and result.report() == Report { account: draft, source: :memoir }
+      and match hideout {
+        :floor => result.place == :floor
+        :abroad(city) => result.place == :abroad(city)
+      }
+  }
+
+  claim if succeeds { @has_memoir_this_reign and @favour == old @favour - cost }
+  claim @has_dismissed_scribe() == (old self).has_dismissed_scribe()
+
+  if draft.is_blank() { fail Refusal.blank }
+  if @has_memoir_this_reign { fail Refusal.already_made }
+  price = memoirs.price(hideout)
+  if @favour <= price { fail Refusal.too_dear }
+  @favour -= price
+  @has_memoir_this_reign = true
+  @archive.add(hideout.place(), :report(Report { account: draft, source: :memoir }))
+}
+
 // What a new king makes of the older tablets.
 pub data Coronation { basis: Basis?, hearing: Hearing?, orders: List<Order> }
 
@@ -142,7 +175,9 @@ pub fn Court.crown(edit self, king: King, envoys: [City]) -> Coronation {
   claim result.orders.size <= 2
   claim result.orders.size < 2 or result.orders[0].tablet != result.orders[1].tablet
   claim @archive == old @archive
+  claim not @has_memoir_this_reign
 
+  @has_memoir_this_reign = false
   coronation = plan_coronation(king, @archive.at_court(envoys), @answered_for)
   @gain_favour(coronation.points())
   coronation
@@ -256,11 +291,15 @@ spec fn has_survived(held: Archive, losses: Ruin, tablet: Tablet) -> Bool {
   held.tablets.has(tablet) and ruin.survives(tablet, losses)
 }
 
-// The survey and every confession reach the historian, in every game.
-pub proof fn survey_and_confessions_survive(court: Court, seed: Int) {
+// The survey and every confession, oath and buried memoir reach the historian, in every game. So
+// does a smuggled memoir, unless its city is lost.
+pub proof fn safe_tablets_survive(court: Court, seed: Int) {
   claim if ruin.draw(seed, court.archive.tablets) returns losses {
     every tablet in court.archive.tablets {
-      if tablet.number == 1 or tablet.report()?.source == :confession {
+      if tablet.number == 1
+          or tablet.report()?.source == :confession
+          or tablet.writing is :oath(_)
+          or tablet.is_memoir() and tablet.place != :abroad(losses.lost_city) {
         ruin.survives(tablet, losses)
       }
     }

@@ -100,13 +100,31 @@ test "a confession closes the matter, and is out of a later king's reach" {
   expect court.crown(:korrag, [:qarn]).hearing is none
 }
 
+test "a memoir is refused, at no cost, for the first reason that applies" {
+  var court = Court.new()
+  truth = parade().truth
+  _ = court.keep_memoir(truth, :floor)
+  expect court.keep_memoir(truth.blank(), :floor) fails :blank
+  expect court.keep_memoir(truth, :floor) fails :already_made
+  expect court.favour == 3 and court.archive.tablets.size == 2
+
+  // Belu can't read the buried memoir, so he has no history, which costs a point.
+  expect court.crown(:belu, City.all).basis is none
+  expect court.keep_memoir(truth, :floor) fails :too_dear
+  expect court.keep_memoir(truth, :abroad(:tesh)).number == 3 and court.favour == 1
+}
+
+test "a king may base his claim on a smuggled memoir, and never orders one revised" {
+  var court = Court.new()
+  memoir = court.keep_memoir(parade().truth, :abroad(:tesh))
+  coronation = court.crown(:korrag, [:tesh])
+  expect coronation.basis?.tablet == memoir and coronation.orders.is_empty()
+}
+
 test "any answer closes the matter of a memoir, and only a denial files an oath" {
   var court = Court.new()
   _ = court.record(parade(), parade().truth.edited(:reverse))
-  memoir = court.archive.add(
-    :abroad(:ilvany),
-    :report(Report { account: parade().truth, source: :memoir }),
-  )
+  memoir = court.keep_memoir(parade().truth, :abroad(:ilvany))
   expect court.crown(:belu, [:tesh]).hearing is none
   hearing = court.crown(:belu, [:ilvany]).hearing else panic("the memoir differs")
   (answer, price) = each((Answer.deny, 0), (Answer.plead, 3), (Answer.confess, 2))

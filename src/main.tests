@@ -166,6 +166,35 @@ test "she doesn't take a tablet's figure, and then deny taking its word" with sc
   })
 }
 
+test "a memoir is made only at the desk, though a wrong city is named first" with scenarios {
+  with_game(() => {
+    expect play("{two_boasts}; bury").contains("This is not the moment")
+    lost = play("{two_boasts}; smuggle babel")
+    expect lost.contains("Smuggle it where?") and not lost.contains("This is not the moment")
+    expect play("carve; carve; smuggle tesh").contains("can only read")
+  })
+}
+
+test "a memoir at a revision leaves the order to be met, and isn't the tablet's copy"
+    with scenarios {
+  with_game(() => {
+    printed = play("{two_boasts}; deny; truth; bury; obey; read 2; read 8; smuggle tesh")
+    expect printed.contains("a recut inscription: In the year 103 of the City, Belu the Also")
+    expect printed.contains("a memoir: Year 103. What I did not tell the king. Ashmu went out")
+    expect printed.contains("One memoir in a reign is all that you dare.")
+    expect play("smuggle qarn; {two_boasts}; deny")
+      .contains("Its copy in Qarn, tablet 4, is beyond")
+  })
+}
+
+test "help explains memoirs" with scenarios {
+  with_game(() => {
+    expect play("help").contains(
+      each("bury keep the draft", "smuggle CITY send it", "doubted memoirs", "your own oath")
+    )
+  })
+}
+
 table Move | typed: Str {
   carve    | "carve"
   flatter  | "omit mishap; credit oum; carve"
@@ -176,6 +205,8 @@ table Move | typed: Str {
   blame    | "blame nintu"
   truth    | "truth"
   undo     | "undo"
+  bury     | "bury"
+  smuggle  | "smuggle qarn"
   obey     | "obey"
   refuse   | "refuse"
   smash    | "smash"

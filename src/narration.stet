@@ -41,6 +41,14 @@ pub fn carving(carved: [Tablet]) -> Text {
     .join(" ")
 }
 
+pub fn hiding(memoir: Tablet) -> Text {
+  if memoir.place is :abroad(city) {
+    "Tablet {memoir.number}, a memoir, leaves for {city.title} inside a cheese."
+  } else {
+    "Tablet {memoir.number}, a memoir, goes under your floor."
+  }
+}
+
 pub fn signed(points: Int) -> Text {
   if points > 0 { "+{points}" } else { "{points}" }
 }

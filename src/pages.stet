@@ -15,6 +15,10 @@ pub const opening = """
   Please five kings, if you can. Long after, a historian will dig up what is
   left. Slip the truth past the kings, or your finest lies past her. Or leave
   her nothing at all.
+
+  Once in each reign you may also keep a draft as a secret memoir: `bury` it
+  (-3 favour), or `smuggle` it to Tesh, Qarn or Ilvany (-1). She will believe
+  your memoirs, unless she catches one of them out.
   """
 
 pub const help = """
@@ -26,6 +30,8 @@ pub const help = """
     truth         make the draft say what really happened
     undo          start the draft again
     carve         commit it to clay
+    bury          keep the draft as a memoir, under a floor (-3 favour)
+    smuggle CITY  send it as a memoir to Tesh, Qarn or Ilvany instead (-1)
   When a king orders a revision, all of those, and:
     obey          carve it as ordered (this is merely expected)
     smash         let the tablet slip (-1 favour)
@@ -38,10 +44,20 @@ pub const help = """
     look          see where you are
     help, quit
 
-  Historians trust, from most to least: receipts and confessions; inscriptions
-  that admit the mishap; foreign annals; other inscriptions; anything recut;
-  and last, a tablet with an impossible date or number. Tablet 1 says how many
-  there are of everything, and nobody does great deeds before the age of 12.
+  Historians trust, from most to least: receipts and confessions; memoirs;
+  inscriptions that admit the mishap; foreign annals; other inscriptions;
+  anything recut; doubted memoirs; and last, a tablet with an impossible date
+  or number. Tablet 1 says how many there are of everything, and nobody does
+  great deeds before the age of 12.
+
+  You may keep one memoir in each reign, true or false, if it leaves you some
+  favour. The draft is then still to be carved. A buried memoir is safe from
+  kings and from time. A smuggled one is lost if its city is, and comes to
+  court with that city's envoys, where a king may ask you about it.
+
+  The historian doubts all your memoirs if she catches one out: by the survey
+  or an epitaph that makes it impossible, by a receipt, confession or other
+  memoir that contradicts it, or by your own oath that it is a forgery.
   """
 
 table introduction(person: Person) -> Str {

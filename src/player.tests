@@ -46,7 +46,7 @@ pub fn play(seed: Int, plans: [Plan], caution: Int) -> Player {
     plan = plans[turn % plans.size]
     if player.screen.ends_with("[deny, plead, confess]") {
       player.stand_trial(plan)
-    } else if player.screen.ends_with("and carve]") {
+    } else if player.screen.ends_with("and carve; bury, smuggle CITY]") {
       player.revise(plan)
     } else {
       player.record(plan)

@@ -1,12 +1,13 @@
 // The conversation with the player. It asks and prints, and leaves the rules to other modules.
 import io
 import ./accounts { Account }
-import ./archive { changes_only, keeps_what_left }
+import ./archive { adds_only_memoirs, keeps_what_left, revises_only }
 import ./commands { Command, DeskCommand, Query }
 import ./court { Court, is_up_to_date }
 import ./events { Event }
 import ./hearings { Answer, Hearing }
 import ./inscriptions
+import ./memoirs { Hideout }
 import ./monograph
 import ./narration
 import ./orders { Order }
@@ -202,7 +203,7 @@ fn Session.revise(edit self, order: Order) {
   proved require is_up_to_date(order, @court) and order.tablet.place == :palace
   claim Court.revise never failed
   claim if succeeds { Court.revise called }
-  claim changes_only(order.tablet.number, old @court.archive.tablets, @court.archive.tablets)
+  claim revises_only(order.tablet.number, old @court.archive.tablets, @court.archive.tablets)
   claim before Court.revise(_, given, revised) {
     given == order and last Session.compose returned chosen and revised == chosen
   }
@@ -230,8 +231,8 @@ fn Job.first_draft(self) -> Account {
 }
 
 table choices_for(job: Job) -> Str {
-  :fresh(_)    => "omit PART, inflate, reverse, credit NAME, undo, carve"
-  :revision(_) => "obey, refuse, smash; or edit it your own way, and carve"
+  :fresh(_)    => "omit PART, inflate, reverse, credit NAME, undo, carve; bury, smuggle CITY"
+  :revision(_) => "obey, refuse, smash; or edit it your own way, and carve; bury, smuggle CITY"
 }
 
 // Lets the player work on a draft, and returns it once it's to be carved.
@@ -257,6 +258,16 @@ fn Session.compose(edit self, job: Job) -> Account {
       and command == typed
   }
 
+  // So does a memoir, which goes where the player said.
+  claim before Session.keep_memoir(_, kept, hideout) {
+    last Session.show_draft(_, _, shown) returned _
+      and kept == shown
+      and last Session.ask returned :hide(typed)
+      and hideout == typed
+  }
+
+  claim adds_only_memoirs(old @court.archive.tablets, @court.archive.tablets)
+
   var draft = job.first_draft()
   @show_draft(job, draft)
   loop {
@@ -265,6 +276,7 @@ fn Session.compose(edit self, job: Job) -> Account {
     match (@ask(choices_for(job)), job) {
       (:desk(:carve), _) => return draft
       (:desk(command), _) => draft = @redrafted(job, draft, command) else continue
+      (:hide(hideout), _) => if not @keep_memoir(draft, hideout) { continue }
       (:reply(:obey), :revision(order)) => return order.demand.applied_to(draft)
       (:reply(:refuse), :revision(order)) => return order.account
       (:reply(:smash), :revision(_)) => return draft.blank()
@@ -277,6 +289,21 @@ fn Session.compose(edit self, job: Job) -> Account {
 
     @show_draft(job, draft)
   }
+}
+
+// Returns false, after saying why, if the memoir is refused.
+fn Session.keep_memoir(edit self, draft: Account, hideout: Hideout) -> Bool {
+  claim before Court.keep_memoir(_, kept, hidden) { kept == draft and hidden == hideout }
+  claim Court.keep_memoir called
+
+  memoir = @court.keep_memoir(draft, hideout) catch e {
+    say(e.message)
+    return false
+  }
+
+  say(narration.hiding(memoir))
+  say(narration.standing(@court.favour, -memoirs.price(hideout)))
+  true
 }
 
 fn Session.show_draft(self, job: Job, draft: Account) {
