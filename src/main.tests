@@ -1,7 +1,7 @@
 // These tests play the real program on a simulated machine.
 import server/scenarios { run_command }
 import ./people { King }
-import ./player { Plan }
+import ./player { Plan, Secret }
 
 fn with_game(scene: fn()) { scenarios.run(main, autostart: false, scene) }
 
@@ -277,5 +277,30 @@ test "the ledger agrees through all five reigns, with every kind of tablet" with
     }
 
     expect games.any(game => game.favour == 0)
+  })
+}
+
+const varied_secrets: List<Secret> = [
+  Secret { strokes: [:truth], hideout: :abroad(:tesh) },
+  Secret { strokes: [:change(:credit(:oum))], hideout: :abroad(:qarn) },
+  Secret { strokes: [:omit_all], hideout: :floor },
+  Secret { strokes: [:truth, :change(:inflate(100_000))], hideout: :abroad(:ilvany) },
+  Secret { strokes: [], hideout: :floor },
+]
+
+test "the ledger agrees through all five reigns, with memoirs and oaths" with scenarios {
+  with_game(() => {
+    games = List.filled_by(20, seed => {
+      plans = List.filled_by(varied_plans.size, index => {
+        Plan { ..varied_plans[index], secret: varied_secrets[(index + seed) % varied_secrets.size] }
+      })
+
+      player.play(seed, plans, caution: 3 + seed % 4)
+    })
+
+    retired = games.filter(game => game.favour > 0).map(game => game.ledger)
+    expect retired.any(ledger => ledger.count(tablet => tablet.is_memoir()) >= 3)
+    expect retired.any(ledger => ledger.any(tablet => tablet.place == :floor))
+    expect retired.any(ledger => ledger.any(tablet => tablet.writing is :oath(_)))
   })
 }

@@ -6,6 +6,7 @@ import ./commands { Reply }
 import ./events { Event }
 import ./hearings { Answer }
 import ./inscriptions
+import ./memoirs { Hideout }
 import ./pages
 import ./people { King, Person, life_of }
 import ./reviewer { account_in, flat, following, numbers_in }
@@ -15,8 +16,11 @@ import ./tablets { City, Colophon, Place, Report, Source, Tablet, Writing }
 pub type Stroke = change(Edit) | omit_all | truth | undo
 type Strokes = List<Stroke> where it.size <= 4
 
+// A draft to keep as a memoir, before starting again on the one that's for the king.
+pub data Secret { strokes: Strokes, hideout: Hideout }
+
 // What the player would do in any kind of scene. With no reply to an order, the draft is carved.
-pub data Plan { strokes: Strokes, reply: Reply?, answer: Answer }
+pub data Plan { strokes: Strokes, reply: Reply?, answer: Answer, secret: Secret? = none }
 
 pub type Player {
   game: HostProcess,
@@ -34,6 +38,7 @@ pub type Player {
   questioned: Set<Int> = Set(),
   basis: Int? = none,
   ordered: Set<Int> = Set(),
+  last_memoir_under: King? = none,
 }
 
 // Plays a game to its end, taking the plans in turn.
@@ -133,6 +138,29 @@ fn Player.follow_the_news(edit self) {
     expect account_in(read_out, account.story, account.year) == account
     @basis = tablet.number
   }
+
+  if @favour > 0 and @gravest_memoir() is not none { expect @screen.contains("--- A question: ") }
+}
+
+// The latest open palace inscription that an envoy's memoir contradicts, and the first such memoir.
+fn Player.gravest_memoir(self) -> (Tablet, Tablet)? {
+  for tablet in reverse @ledger {
+    if tablet.place != :palace or @questioned.has(tablet.number) { continue }
+    ours = tablet.account() else continue
+    for other in @ledger {
+      theirs = other.account() else continue
+      is_here = @envoys.any(city => other.place == :abroad(city))
+      if other.report()?.source == :memoir and is_here and theirs.story == ours.story {
+        differs = Part.all.any(part => {
+          ours.says(part) is some(our) and theirs.says(part) is some(their) and our != their
+        })
+
+        if differs { return (tablet, other) }
+      }
+    }
+  }
+
+  none
 }
 
 fn Player.record(edit self, plan: Plan) {
@@ -150,6 +178,7 @@ fn Player.record(edit self, plan: Plan) {
     expect @screen.contains("will go to {city.title}") == (event.copy_for == city)
   }
 
+  @try_memoir(plan, truth, @king)
   account = @drafted(truth, if @favour <= @caution { flattery(event) } else { plan.strokes }, @king)
   @carve_as_forecast("The chamberlain expects ")
   if not account.is_blank() {
@@ -164,6 +193,42 @@ fn Player.record(edit self, plan: Plan) {
 
   @note_witness(event)
   @events_recorded += 1
+}
+
+// Leaves the first draft on the screen again.
+fn Player.try_memoir(edit self, plan: Plan, first: Account, patron: King) {
+  secret = plan.secret else return
+  if @favour <= @caution { return }
+  draft = @drafted(first, secret.strokes, patron)
+  (line, place, price) = match secret.hideout {
+    :floor => ("bury", Place.floor, 3)
+    :abroad(city) => ("smuggle {city.title}", Place.abroad(city), 1)
+  }
+
+  @enter(line)
+  if draft.is_blank() {
+    expect @screen.starts_with("There is nothing on it to hide. [")
+  } else if @last_memoir_under == @king {
+    expect @screen.starts_with("One memoir in a reign is all that you dare. [")
+  } else if @favour - price < 1 {
+    expect @screen.starts_with("You cannot afford the bribe. [")
+  } else {
+    @note_report(place, :memoir, draft)
+    @last_memoir_under = @king
+    expect @screen.starts_with("Tablet {@ledger.size}, a memoir, ")
+    expect @screen.contains(
+      if place is :abroad(city) {
+        "leaves for {city.title} inside"
+      } else {
+        "goes under your floor"
+      }
+    )
+    expect @screen.contains("Favour -{price}:")
+      and @screen.contains(flat(pages.draft(draft, patron)))
+    @follow_the_news()
+  }
+
+  @enter("undo")
 }
 
 fn flattery(event: Event) -> List<Stroke> {
@@ -233,6 +298,12 @@ fn Player.stand_trial(edit self, plan: Plan) {
   @screen = following(@screen, "--- A question: ")
   (tablet, account) = @named_after("- Tablet ")
   expect tablet.place == :palace and @screen.contains(flat(pages.tablet_page(tablet)))
+  memoir = @gravest_memoir()
+  expect @screen.contains("swear that the memoir is a forgery") == (memoir is not none)
+  if memoir is some((belied, cited)) {
+    expect tablet == belied and @named_after(", but tablet ").0 == cited
+  }
+
   expect @questioned.add(tablet.number)
   if @screen.contains("An envoy coughs.") {
     (other, theirs) = @named_after(", but tablet ")
@@ -254,6 +325,13 @@ fn Player.stand_trial(edit self, plan: Plan) {
 
   @enter(plan.answer.name)
   if plan.answer == :confess { @note_report(:temple, :confession, @truth_of(account)) }
+  (_, cited) = memoir else return
+  if plan.answer == :deny { @note(:temple, :oath(cited.number)) }
+  expect numbers_in(following(@screen, "Favour "))[0] == match plan.answer {
+    :deny => 0
+    :plead => -3
+    :confess => -2
+  }
 }
 
 fn Player.revise(edit self, plan: Plan) {
@@ -272,6 +350,7 @@ fn Player.revise(edit self, plan: Plan) {
 
   spoken: Text = following(@screen, "and a chisel. '").cut_text("In the year").0
   cut_under = tablet.colophon()?.cut_under else panic("only an inscription can be recut")
+  @try_memoir(plan, account, cut_under)
   draft = @drafted(account, plan.strokes, cut_under)
   expect @screen.contains("This meets the order") == meets_order(draft, account, spoken, @king)
   reply: Reply? = if @favour <= @caution { :obey } else { plan.reply }
