@@ -31,3 +31,9 @@ expect_text 'not a thing that scribes do'
 expect_text 'You were Scribe to Five Kings'
 { yes reverse | head -n 100000; cat moves; } | "$PROGRAM" --seed 1 | tail -n 5 > out
 expect_text 'You were Scribe to Five Kings'
+
+# Of a hundred thousand tries at a memoir, only the first is made or paid for.
+{ yes 'smuggle qarn' | head -n 100000; cat moves; } | "$PROGRAM" --seed 1 | grep -v '^\[\|^One memoir\|^$' > out
+[ "$(grep -c 'inside a cheese' out)" = 1 ]
+expect_text 'Favour -1: [#####.....] 5 of 10'
+expect_text 'The scribe speaks in private on tablet 2.'
