@@ -24,6 +24,11 @@ type `reverse`, `inflate 100` and `omit mishap`, each on its own line, and the r
 Then `carve` it. Flattery earns favour, and with none left you are sent to count goats. Spend what
 you can spare on getting the truth to the historian, on lies that she will swallow, or on silence.
 
+Once in each reign you can go behind the king's back, and keep the draft as a secret memoir. `bury`
+costs 3 favour, and no king will find it. `smuggle CITY` costs 1, but that city's envoys may bring
+it to a coronation. The historian believes a memoir over any inscription, true or not, unless she
+catches one of them out. Then she doubts them all.
+
 ## What's proved
 
 These are about the tablets and findings that the game holds, and stop short of the words on the
@@ -35,8 +40,12 @@ screen.
   `obey` changes only the parts that the order is about.
 - A new tablet, and its copy if one is due, say what the draft said when you carved it.
 - A recut tablet says what you chose, keeps its first king, and records who had it recut. `refuse`
-  leaves it as it was, and a revision neither makes nor changes any other tablet.
+  leaves it as it was, and a revision changes no other tablet, and makes none but a memoir.
 - A confession swears to what really happened in the event that you were asked about.
+- A memoir says what the draft on show said, goes where you sent it, and never changes or moves.
+  It costs 3 favour to bury and 1 to smuggle. It's refused, at no cost, just if the draft is blank,
+  you've made one since the last coronation, or it would leave you no favour.
+- Denying a memoir files an oath in the temple that names it.
 
 **Kings**
 - A new king's claim, question and orders come only from tablets in the palace or in the hands of
@@ -46,6 +55,8 @@ screen.
   A discrepancy that he raises is real: both tablets tell of one event, and differ on that part.
 - He never asks about a matter that you have answered for. If a tablet that he can read contradicts
   a palace inscription on any other matter, he does ask a question, though perhaps a graver one.
+- If a memoir that he can read contradicts a palace inscription on such a matter, his question is
+  about a memoir, and cites the lowest-numbered one that contradicts the inscription in question.
 - Unless you're dismissed or quit first, each successor is crowned, and you face his question and
   each of his orders, just as he decided them.
 - He gives at most two orders, for different palace tablets, and never for the tablet on which his
@@ -54,7 +65,11 @@ screen.
 
 **The historian**
 - Her findings come only from tablets that were not smashed, lost in this game's excavation, or in
-  the lost city. The survey and every confession survive.
+  the lost city. The survey and every confession, oath and buried memoir survive, and so does a
+  smuggled memoir whose city is found.
+- She doubts the memoirs exactly when a surviving tablet catches out a surviving memoir. She then
+  cites the lowest-numbered memoir that is caught out, and the lowest-numbered tablet that catches
+  it.
 - For every claim that she rejects, she cites a surviving tablet that tells the same event
   differently, an epitaph whose dates rule the person out, or the survey that rules the number out.
 - When she cites a conflicting tablet, she believes it on that point, and it ranks at least as high
@@ -63,7 +78,8 @@ screen.
 - She either believes or openly rejects every claim on a surviving account. She believes nothing
   that no tablet says, and nothing that her epitaphs or survey rule out.
 - A chapter is written for each of those findings and no other, and the account that it puts into
-  words is her belief.
+  words is her belief. A section on the memoirs is written just if she has any, from all of them and
+  from that doubt.
 
 The compiler also checks that neither her findings, her book nor a king's decisions at his
 coronation can look up anyone's real dates.
@@ -75,13 +91,15 @@ tablets (src/player.tests), and a reviewer checks each printed book against the 
 (src/reviewer.tests). Those and smaller tests cover:
 
 - The words on the screen: that a tablet's page says what is on it, that kings quote it rightly, and
-  that the printed book gives her beliefs and the evidence for each rejection.
-- Reading commands, and that the draft on show is the result of the edits that were typed.
+  that the printed book gives her beliefs and the evidence for each rejection and doubt.
+- Reading commands, which reason is given for refusing a memoir, and that the draft on show is the
+  result of the edits that were typed.
 - What witnesses and epitaphs say, and how often tablets are lost.
 - Which tablets a king picks out, that he gives any orders at all, and that the other tablet in a
   discrepancy is an envoy's.
 - How she breaks any other tie, her stated reasons, and her conclusion.
-- Favour, the kings' reactions to new inscriptions, revisions and answers, and the final score.
+- Other changes of favour, the kings' reactions to new inscriptions, revisions and answers, and the
+  final score.
 - Which of the survey's limits goes with which story. The proofs share that table with the game.
 
 The game isn't proved never to crash. It checks a few of its own assumptions at run time, such as
