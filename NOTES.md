@@ -1,11 +1,10 @@
 # Notes
 
 ## Open questions about the spec
-- An oath can catch out a memoir whose every word the historian still believes. "I have never caught
-  the court's scribe in a lie" would then deny her own doubts, so here her conclusion counts that
-  memoir's event as one on which she caught the scribe out.
-- An oath whose memoir is lost appears nowhere in her book. Here her conclusion ignores it too, so she
-  may say that she has "not found a line" of the scribe's.
+- A strike is to take a name off "the tablets that you have carved", and the scribe also carves
+  copies, memoirs and confessions. Rules 1 and 7 say that copies and memoirs never change, and a
+  confession is sealed up in the temple. So here a strike reaches only the inscriptions in the
+  palace, and if the name is only elsewhere, "You find nothing to strike."
 
 ## Rules that must always hold
 1. A copy that has left the palace never changes.
@@ -22,6 +21,9 @@
 9. Her conclusion never denies what her book says.
 10. A game with no memoir is untouched by the rules for memoirs, apart from the opening, the prompts
     and `help`.
+11. A strike takes away that name, and no other part of any tablet or of the draft.
+12. A refused strike changes nothing.
+13. A game with no strike is untouched by the rules for strikes, apart from `help`.
 
 ## Other rules
 - A game has two events in each reign, drawn from three, and always opens with the parade.
@@ -75,4 +77,18 @@
   she trusts more. "Nobody lies to a diary" is her reason when a trusted one wins, except over an
   impossible or recut tablet. If several tablets make one rejected claim, her reason is about the one
   that she trusts most.
-- Her conclusion counts memoirs as the scribe's work, like inscriptions.
+- Her conclusion counts memoirs as the scribe's work, like inscriptions. A memoir that is caught out
+  counts against the scribe there, even if she rejects none of its words.
+- She ignores an oath whose memoir is lost, so she may still have "not found a line" of the scribe's.
+
+### Strikes
+- At a new event, `strike NAME` takes that name off every inscription in the palace, for 1 favour
+  however many there are. The draft is then shown again, unchanged, and is still to be carved. The
+  scribe may strike as often as there is favour to pay.
+- A struck tablet reads as if the name had been omitted, and counts as recut under the reigning king.
+  Its closing formula stays, even if that names the same person. One with no part left is smashed
+  instead, and is listed among those struck. One that's already smashed doesn't count.
+- The tablet on which the king's claim rests can be struck like any other.
+- A strike is refused, at no cost, for the first of these that applies: not one person's name; not at
+  a new event; the reigning king's name; no tablet to strike it from, as with someone not yet born; a
+  price that would leave no favour.
