@@ -1,4 +1,6 @@
 // Every tablet in the world. This is the only module that can change one.
+import ./people { King, Person }
+import ./strikes { shows_strike }
 import ./tablets { City, Place, Tablet, Writing }
 
 pub type Archive { pub readonly tablets: List<Tablet> = [] }
@@ -82,6 +84,13 @@ pub fn Archive.smash(edit self, number: Int) {
 
   index = @index_in_palace(number)
   @tablets[index].place = :smashed
+}
+
+pub fn Archive.strike(edit self, person: Person, king: King) {
+  claim @tablets.size == old @tablets.size
+  claim every index, tablet in old @tablets { shows_strike(tablet, @tablets[index], person, king) }
+
+  for edit tablet in @tablets { tablet = strikes.struck(tablet, person, king) else continue }
 }
 
 fn Archive.index_in_palace(self, number: Int) -> Int {

@@ -3,6 +3,7 @@ import ./accounts { Account }
 import ./archive { Archive, changes_only, is_at_court, keeps_what_left }
 import ./events { Event }
 import ./stories { Story }
+import ./strikes { is_target, loses_only_the_name, shows_strike }
 import ./succession { Basis }
 import ./tablets { City, Colophon, Report, Tablet }
 import ./hearings { Answer, Hearing, Ruling }
@@ -129,6 +130,44 @@ pub fn Court.keep_memoir(edit self, draft: Account, hideout: Hideout) -> Tablet 
   @favour -= price
   @has_memoir_this_reign = true
   @archive.add(hideout.place(), :report(Report { account: draft, source: :memoir }))
+}
+
+// Chisels a name off the palace's inscriptions, and returns their numbers.
+pub fn Court.strike(edit self, person: Person, king: King) -> List<Int> {
+  spec before = (old @archive).tablets
+  claim if person == king.person {
+    fails strikes.Refusal.reigning_king
+  } else if every tablet in before { not is_target(tablet, person) } {
+    fails strikes.Refusal.nothing_to_strike
+  } else if old @favour <= 1 {
+    fails strikes.Refusal.too_dear
+  } else {
+    succeeds and @favour == old @favour - 1
+  }
+
+  claim if fails { identical(self, old self) }
+  claim @archive.tablets.size == before.size
+  claim if succeeds {
+    every index, tablet in before {
+      shows_strike(tablet, @archive.tablets[index], person, king)
+        and result.has(tablet.number) == is_target(tablet, person)
+    }
+  }
+
+  // It never costs the scribe another word, or the job.
+  claim every index, tablet in before {
+    loses_only_the_name(tablet, @archive.tablets[index], person)
+  }
+
+  claim @has_dismissed_scribe() == (old self).has_dismissed_scribe()
+
+  if person == king.person { fail strikes.Refusal.reigning_king }
+  targets = @archive.tablets.filter(tablet => strikes.struck(tablet, person, king) is not none)
+  if targets.is_empty() { fail strikes.Refusal.nothing_to_strike }
+  if @favour <= strikes.price { fail strikes.Refusal.too_dear }
+  @favour -= strikes.price
+  @archive.strike(person, king)
+  targets.map(tablet => tablet.number)
 }
 
 // What a new king makes of the older tablets.

@@ -136,6 +136,52 @@ test "any answer closes the matter of a memoir, and only a denial files an oath"
   expect court.crown(:korrag, City.all).hearing is none
 }
 
+test "a strike recuts the palace's tablets for one price, and reaches no others" {
+  var court = Court.new()
+  boast = Account { ..parade().truth, outcome: :triumph, has_mishap: false }
+  _ = court.record(parade(), boast)
+  _ = court.record(events.draw(1)[1], Account { ..events.draw(1)[1].truth, doer: :ashmu })
+  _ = court.keep_memoir(boast, each(Hideout.floor, Hideout.abroad(:ilvany)))
+  hearing = court.crown(:belu, [:qarn]).hearing else panic("the annal differs")
+  _ = court.answer(hearing, :confess, parade().truth)
+  (before, favour) = (court.archive.tablets, court.favour)
+  expect court.strike(:ashmu, :belu) == [2, 5] and court.favour == favour - 1
+  for index, tablet in court.archive.tablets {
+    expect (tablet == before[index]) == (tablet.number is not 2 | 5)
+  }
+
+  expect court.archive.get(2)?.account() == boast.edited(:omit(:name))
+  expect court.archive.get(2)?.colophon() == Colophon { cut_under: :ashmu, recut_under: :belu }
+  expect court.strike(:ashmu, :belu) fails :nothing_to_strike
+}
+
+test "a strike smashes a tablet only if the name was all that it had" {
+  var court = Court.new()
+  named = Account { ..parade().truth.blank(), doer: :pim }
+  account = each(
+    named,
+    Account { ..named, outcome: :failure },
+    Account { ..named, count: 1 },
+    Account { ..named, has_mishap: true },
+  )
+
+  _ = court.record(parade(), account)
+  expect court.strike(:pim, :ashmu) == [2]
+  expect (court.archive.get(2)?.place == :smashed) == (account == named)
+  expect court.strike(:pim, :ashmu) fails :nothing_to_strike
+}
+
+test "a strike is refused, at no cost, for the first reason that applies" {
+  var court = Court.new()
+  _ = court.record(parade(), parade().truth)
+  before = court.archive.tablets
+  expect court.strike(:ashmu, :ashmu) fails :reigning_king
+  expect court.strike(:belu, :belu) fails :reigning_king
+  expect court.strike(:ezzo, :belu) fails :nothing_to_strike
+  expect court.strike(:ashmu, :belu) fails :too_dear
+  expect court.favour == 1 and court.archive.tablets == before
+}
+
 // The numbers of the tablets from which the historian learns of the first event.
 fn sources(court: Court, losses: Ruin) -> List<Int> {
   court.history(losses).findings[0].witnesses.map(witness => witness.tablet.number)
