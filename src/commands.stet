@@ -17,6 +17,7 @@ pub type Query = tablets | read(Int) | people | help
 pub type Command =
   | desk(DeskCommand)
   | hide(Hideout)
+  | strike(Person)
   | reply(Reply)
   | answer(Answer)
   | query(Query)
@@ -30,6 +31,7 @@ pub table ParseError | message: Str {
   bad_person         | "Credit whom? `people` lists them."
   bad_tablet         | "Read which tablet? Give its number, as in `read 1`."
   bad_city           | "Smuggle it where? Tesh, Qarn or Ilvany."
+  bad_target         | "Strike whom? `people` lists them."
 }
 
 pub fn parse(line: Str) -> Command {
@@ -52,6 +54,8 @@ pub fn parse(line: Str) -> Command {
     ["bury"] => :hide(:floor)
     ["smuggle", word] => :hide(:abroad(City.from_name(word) else fail ParseError.bad_city))
     ["smuggle", ..] => fail ParseError.bad_city
+    ["strike", word] => :strike(Person.from_name(word) else fail ParseError.bad_target)
+    ["strike", ..] => fail ParseError.bad_target
     ["obey"] => :reply(:obey)
     ["refuse"] => :reply(:refuse)
     ["smash"] => :reply(:smash)
@@ -83,6 +87,7 @@ test parse {
   "inflate 1,000"   => change(:inflate(1000))
   "bury"            => :hide(:floor)
   "SMUGGLE Qarn"    => :hide(:abroad(:qarn))
+  "STRIKE pim"      => :strike(:pim)
   ""                => :look
 }
 
@@ -94,5 +99,6 @@ test "a mistake says what was wrong" {
   expect parse(each("credit", "credit me")) fails :bad_person
   expect parse(each("read", "read two")) fails :bad_tablet
   expect parse(each("smuggle", "smuggle Babel", "smuggle tesh qarn")) fails :bad_city
+  expect parse(each("strike", "strike me", "strike Pim Oum")) fails :bad_target
   expect parse("carve it") fails :unknown
 }

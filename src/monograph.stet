@@ -35,7 +35,7 @@ fn on_memoirs(memoirs: [Tablet], doubt: Doubt?) -> Text {
     "I find no cause for doubt."
   }
 
-  listed = tablet_list(memoirs.map(memoir => memoir.number))
+  listed = pages.tablet_list(memoirs.map(memoir => memoir.number))
   paragraph = prose.wrapped("The scribe speaks in private on {listed}. {verdict}")
   "{pages.heading("The memoirs")}\n\n{paragraph}"
 }
@@ -46,7 +46,7 @@ fn chapter(finding: Finding) -> Text {
   claim inscriptions.plain called
 
   believed = finding.believed
-  sources = tablet_list(finding.witnesses.map(witness => witness.tablet.number))
+  sources = pages.tablet_list(finding.witnesses.map(witness => witness.tablet.number))
   belief = "From {sources}, I believe this. {inscriptions.plain(believed)}{remark(finding)}"
   var lines: List<Text> = [
     pages.heading("Year {believed.year}: {believed.story.title()}"),
@@ -60,11 +60,6 @@ fn chapter(finding: Finding) -> Text {
   }
 
   lines.join("\n")
-}
-
-fn tablet_list(numbers: [Int]) -> Text {
-  noun = if numbers.size == 1 { "tablet" } else { "tablets" }
-  "{noun} {prose.listed(numbers.map(number => "{number}"))}"
 }
 
 fn remark(finding: Finding) -> Str {
@@ -102,7 +97,7 @@ fn refutation(alike: [Rejection], edit reasons_given: List<Text>) -> Text {
     }
   }
 
-  rejected = tablet_list(alike.map(rejection => rejection.witness.tablet.number))
+  rejected = pages.tablet_list(alike.map(rejection => rejection.witness.tablet.number))
   "I reject {claimed(rejected_statement(strongest))} on {rejected}: {evidence}."
 }
 

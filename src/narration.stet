@@ -4,7 +4,7 @@ import ./events { Event }
 import ./hearings { Hearing, Ruling }
 import ./orders { Order, Response }
 import ./pages
-import ./people { King }
+import ./people { King, Person }
 import ./inscriptions
 import ./prose
 import ./succession { Basis }
@@ -47,6 +47,10 @@ pub fn hiding(memoir: Tablet) -> Text {
   } else {
     "Tablet {memoir.number}, a memoir, goes under your floor."
   }
+}
+
+pub fn striking(person: Person, numbers: [Int]) -> Text {
+  "You chisel the name of {person.title} off {pages.tablet_list(numbers)}."
 }
 
 pub fn signed(points: Int) -> Text {

@@ -36,6 +36,8 @@ pub const help = """
     obey          carve it as ordered (this is merely expected)
     smash         let the tablet slip (-1 favour)
     refuse        leave it as it is (-2)
+  At a new event, but not at a revision:
+    strike NAME   chisel that name off your tablets in the palace (-1 favour)
   When a king questions you: deny, plead or confess, as explained at the time.
   At any time:
     tablets       list every tablet, and where it is
@@ -58,6 +60,11 @@ pub const help = """
   The historian doubts all your memoirs if she catches one out: by the survey
   or an epitaph that makes it impossible, by a receipt, confession or other
   memoir that contradicts it, or by your own oath that it is a forgery.
+
+  You may strike any name but the reigning king's, as often as it leaves you
+  some favour. The price is the same for any number of tablets. Each then
+  counts as recut, or is smashed if the name was all that it had. Copies,
+  memoirs and confessions are beyond your chisel.
   """
 
 table introduction(person: Person) -> Str {
@@ -139,6 +146,12 @@ pub fn kind(tablet: Tablet) -> Text {
 pub fn citation(tablet: Tablet) -> Text {
   if tablet.report() is none { return "tablet {tablet.number} ({kind(tablet)})" }
   "tablet {tablet.number} ({kind(tablet)} {place_name(tablet.place)})"
+}
+
+// As in "tablets 6 and 8".
+pub fn tablet_list(numbers: [Int]) -> Text {
+  noun = if numbers.size == 1 { "tablet" } else { "tablets" }
+  "{noun} {prose.listed(numbers.map(number => "{number}"))}"
 }
 
 fn label(tablet: Tablet) -> Text {

@@ -12,11 +12,12 @@ import ./monograph
 import ./narration
 import ./orders { Order }
 import ./pages
-import ./people { King }
+import ./people { King, Person }
 import ./prose
 import ./reckoning
 import ./ruin
 import ./stories { Story }
+import ./strikes
 import ./tastes
 
 // The player typed `quit`, or the input ended.
@@ -266,7 +267,17 @@ fn Session.compose(edit self, job: Job) -> Account {
       and hideout == typed
   }
 
-  claim adds_only_memoirs(old @court.archive.tablets, @court.archive.tablets)
+  // A strike is of the name that was typed, at a new event, and under that event's king.
+  claim before Session.strike(_, person, king) {
+    job is :fresh(event)
+      and king == event.king
+      and last Session.ask returned :strike(typed)
+      and person == typed
+  }
+
+  claim if job is :revision(_) or Session.strike never called {
+    adds_only_memoirs(old @court.archive.tablets, @court.archive.tablets)
+  }
 
   var draft = job.first_draft()
   @show_draft(job, draft)
@@ -277,6 +288,7 @@ fn Session.compose(edit self, job: Job) -> Account {
       (:desk(:carve), _) => return draft
       (:desk(command), _) => draft = @redrafted(job, draft, command) else continue
       (:hide(hideout), _) => if not @keep_memoir(draft, hideout) { continue }
+      (:strike(person), :fresh(event)) => if not @strike(person, event.king) { continue }
       (:reply(:obey), :revision(order)) => return order.demand.applied_to(draft)
       (:reply(:refuse), :revision(order)) => return order.account
       (:reply(:smash), :revision(_)) => return draft.blank()
@@ -303,6 +315,22 @@ fn Session.keep_memoir(edit self, draft: Account, hideout: Hideout) -> Bool {
 
   say(narration.hiding(memoir))
   say(narration.standing(@court.favour, -memoirs.price(hideout)))
+  true
+}
+
+// Returns false, after saying why, if the strike is refused.
+fn Session.strike(edit self, person: Person, king: King) -> Bool {
+  claim before Court.strike(_, named, reigning) { named == person and reigning == king }
+  claim Court.strike called
+  claim result or identical(@court, old @court)
+
+  numbers = @court.strike(person, king) catch e {
+    say(e.message)
+    return false
+  }
+
+  say(narration.striking(person, numbers))
+  say(narration.standing(@court.favour, -strikes.price))
   true
 }
 
