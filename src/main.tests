@@ -1,6 +1,6 @@
 // These tests play the real program on a simulated machine.
 import server/scenarios { run_command }
-import ./people { King }
+import ./people { King, Person }
 import ./player { Plan, Secret }
 import ./reviewer { flat, following }
 
@@ -712,5 +712,40 @@ test "the ledger agrees through all five reigns, with memoirs and oaths" with sc
     expect retired.any(ledger => ledger.count(tablet => tablet.is_memoir()) >= 3)
     expect retired.any(ledger => ledger.any(tablet => tablet.place == :floor))
     expect retired.any(ledger => ledger.any(tablet => tablet.writing is :oath(_)))
+  })
+}
+
+const only_a_name = Plan {
+  strokes: [
+    :change(:credit(:pim)),
+    :change(:omit(:outcome)),
+    :change(:omit(:number)),
+    :change(:omit(:mishap)),
+  ],
+  reply: :refuse,
+  answer: :plead,
+  to_strike: [:pim],
+}
+
+test "the ledger agrees through all five reigns, with strikes" with scenarios {
+  with_game(() => {
+    games = List.filled_by(20, seed => {
+      plans = List.filled_by(varied_plans.size, index => {
+        Plan {
+          ..varied_plans[index],
+          secret: if index == seed % 7 { varied_secrets[index] } else { none },
+          to_strike: [Person.all[(index + seed) % Person.all.size], :pim],
+        }
+      })
+
+      player.play(seed, [only_a_name] + plans, caution: seed % 6)
+    })
+
+    retired = games.filter(game => game.favour > 0)
+    expect retired.any(game => game.struck.size >= 3)
+    expect retired.any(game => game.struck.any(numbers => numbers.size >= 2))
+    expect retired.any(game => {
+      game.struck.any(numbers => numbers.any(number => game.ledger[number - 1].place == :smashed))
+    })
   })
 }

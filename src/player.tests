@@ -15,12 +15,19 @@ import ./tablets { City, Colophon, Place, Report, Source, Tablet, Writing }
 
 pub type Stroke = change(Edit) | omit_all | truth | undo
 type Strokes = List<Stroke> where it.size <= 4
+type Names = List<Person> where it.size <= 3
 
 // A draft to keep as a memoir, before starting again on the one that's for the king.
 pub data Secret { strokes: Strokes, hideout: Hideout }
 
 // What the player would do in any kind of scene. With no reply to an order, the draft is carved.
-pub data Plan { strokes: Strokes, reply: Reply?, answer: Answer, secret: Secret? = none }
+pub data Plan {
+  strokes: Strokes,
+  reply: Reply?,
+  answer: Answer,
+  secret: Secret? = none,
+  to_strike: Names = [],
+}
 
 pub type Player {
   game: HostProcess,
@@ -29,6 +36,8 @@ pub type Player {
   caution: Int,
   pub readonly ledger: List<Tablet> = [],
   pub readonly favour: Int = 6,
+  // The numbers of the tablets that each strike reached.
+  pub readonly struck: List<List<Int>> = [],
   bytes_read: Int = 0,
   screen: Text = "",
   king: King = :ashmu,
@@ -180,6 +189,7 @@ fn Player.record(edit self, plan: Plan) {
 
   @try_memoir(plan, truth, @king)
   account = @drafted(truth, if @favour <= @caution { flattery(event) } else { plan.strokes }, @king)
+  for person in plan.to_strike { @try_strike(person, account) }
   @carve_as_forecast("The chamberlain expects ")
   if not account.is_blank() {
     source = Source.inscription(Colophon { cut_under: @king })
@@ -229,6 +239,55 @@ fn Player.try_memoir(edit self, plan: Plan, first: Account, patron: King) {
   }
 
   @enter("undo")
+}
+
+// Leaves the draft on the screen again.
+fn Player.try_strike(edit self, person: Person, draft: Account) {
+  if @favour <= @caution { return }
+  named = @ledger.filter(tablet => tablet.place == :palace and tablet.account()?.doer == person)
+  @enter("strike {person.title}")
+  if person == @king.person {
+    @expect_refusal("Not while the king can hear the chisel.")
+  } else if named.is_empty() {
+    @expect_refusal("You find nothing to strike.")
+  } else if @favour == 1 {
+    @expect_refusal("You cannot afford the bribe.")
+  } else {
+    numbers = named.map(tablet => tablet.number)
+    expect @screen.starts_with("You chisel the name of {person.title} off tablet")
+    expect numbers_in(@screen.cut('.').0) == numbers and @screen.contains(". Favour -1:")
+    for tablet in named { @note_omitted_name(tablet) }
+    @struck.push(numbers)
+    @follow_the_news()
+  }
+
+  expect @screen.contains(flat(pages.draft(draft, @king)))
+}
+
+fn Player.note_omitted_name(edit self, tablet: Tablet) {
+  (some(account), some(colophon)) =
+    (tablet.account(), tablet.colophon()) else panic("only an inscription can be struck")
+  rest = edited(account, :omit(:name), @year) else panic("it has a name")
+  if rest.is_blank() {
+    @ledger[tablet.number - 1].place = :smashed
+  } else {
+    source = Source.inscription(Colophon { cut_under: colophon.cut_under, recut_under: @king })
+    @ledger[tablet.number - 1].writing = :report(Report { account: rest, source })
+  }
+}
+
+// Away from a new event, it makes no difference whose name it is.
+fn Player.strike_out_of_place(edit self, plan: Plan) {
+  for person in plan.to_strike {
+    @enter("strike {person.title}")
+    @expect_refusal("This is not the moment for that.")
+  }
+}
+
+// Brings back what was on show before the refusal.
+fn Player.expect_refusal(edit self, words: Str) {
+  expect @screen.starts_with("{words} [")
+  @enter("look")
 }
 
 fn flattery(event: Event) -> List<Stroke> {
@@ -323,6 +382,7 @@ fn Player.stand_trial(edit self, plan: Plan) {
       and count > events.survey.limit(account.story.wording().measure)
   }
 
+  @strike_out_of_place(plan)
   @enter(plan.answer.name)
   if plan.answer == :confess { @note_report(:temple, :confession, @truth_of(account)) }
   (_, cited) = memoir else return
@@ -352,6 +412,7 @@ fn Player.revise(edit self, plan: Plan) {
   cut_under = tablet.colophon()?.cut_under else panic("only an inscription can be recut")
   @try_memoir(plan, account, cut_under)
   draft = @drafted(account, plan.strokes, cut_under)
+  @strike_out_of_place(plan)
   expect @screen.contains("This meets the order") == meets_order(draft, account, spoken, @king)
   reply: Reply? = if @favour <= @caution { :obey } else { plan.reply }
   revised = match reply {
