@@ -37,3 +37,9 @@ expect_text 'You were Scribe to Five Kings'
 [ "$(grep -c 'inside a cheese' out)" = 1 ]
 expect_text 'Favour -1: [#####.....] 5 of 10'
 expect_text 'The scribe speaks in private on tablet 2.'
+
+# Of a hundred thousand tries at a strike, only the first finds the name or is paid for.
+{ head -n 8 moves; yes 'strike ashmu' | head -n 100000; echo 'read 3'; } | "$PROGRAM" --seed 1 > out
+[ "$(grep -c '^You chisel the name of Ashmu' out)" = 1 ]
+[ "$(grep -c '^You find nothing to strike' out)" = 99999 ]
+expect_text 'a copy: In the year 103 of the City, Ashmu the Immense'
