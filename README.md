@@ -29,6 +29,10 @@ costs 3 favour, and no king will find it. `smuggle CITY` costs 1, but that city'
 it to a coronation. The historian believes a memoir over any inscription, true or not, unless she
 catches one of them out. Then she doubts them all.
 
+A name that suits one king can ruin you under the next. At a new event, `strike NAME` chisels it off
+all your inscriptions in the palace, for 1 favour. They then count as recut, and one that had only
+the name is smashed. Copies, memoirs and confessions keep the name.
+
 ## What's proved
 
 These are about the tablets and findings that the game holds, and stop short of the words on the
@@ -46,6 +50,13 @@ screen.
   It costs 3 favour to bury and 1 to smuggle. It's refused, at no cost, just if the draft is blank,
   you've made one since the last coronation, or it would leave you no favour.
 - Denying a memoir files an oath in the temple that names it.
+- A strike takes the name off every inscription in the palace that has it, and changes no other
+  part and no other tablet. Each keeps its first king and counts as recut under the reigning one, or
+  is smashed just if it has no part left.
+- A strike costs 1 favour. It's refused just if the name is the reigning king's, no inscription in
+  the palace has it, or it would leave you no favour, and for the first of those reasons. A refused
+  strike changes nothing at court.
+- Working on a draft changes no older tablet, except by a strike at a new event.
 
 **Kings**
 - A new king's claim, question and orders come only from tablets in the palace or in the hands of
@@ -92,8 +103,8 @@ tablets (src/player.tests), and a reviewer checks each printed book against the 
 
 - The words on the screen: that a tablet's page says what is on it, that kings quote it rightly, and
   that the printed book gives her beliefs and the evidence for each rejection and doubt.
-- Reading commands, which reason is given for refusing a memoir, and that the draft on show is the
-  result of the edits that were typed.
+- Reading commands, which reason is given for refusing a memoir, what a command out of its place is
+  told, and that the draft on show is the result of the edits that were typed, whatever is struck.
 - What witnesses and epitaphs say, and how often tablets are lost.
 - Which tablets a king picks out, that he gives any orders at all, and that the other tablet in a
   discrepancy is an envoy's.
