@@ -36,7 +36,8 @@ the name is smashed. Copies, memoirs and confessions keep the name.
 ## What's proved
 
 These are about the tablets and findings that the game holds, and stop short of the words on the
-screen.
+screen. The rules for a command say what it does once the game takes it up. That the game takes it
+up at the right prompts is only tested.
 
 **Tablets**
 - A tablet that is outside the palace never changes, whatever is typed.
@@ -47,21 +48,23 @@ screen.
   leaves it as it was, and a revision changes no other tablet, and makes none but a memoir.
 - A confession swears to what really happened in the event that you were asked about.
 - A memoir says what the draft on show said, goes where you sent it, and never changes or moves.
-  It costs 3 favour to bury and 1 to smuggle. It's refused, at no cost, just if the draft is blank,
-  you've made one since the last coronation, or it would leave you no favour.
+  It costs 3 favour to bury and 1 to smuggle. At a new event or a revision, it's refused exactly
+  when the draft is blank, you've made one since the last coronation, or it would leave you no
+  favour. A refusal costs nothing.
 - Denying a memoir files an oath in the temple that names it.
 - A strike takes the name off every inscription in the palace that has it, and changes no other
   part and no other tablet. Each keeps its first king and counts as recut under the reigning one, or
-  is smashed just if it has no part left.
-- A strike costs 1 favour. It's refused just if the name is the reigning king's, no inscription in
-  the palace has it, or it would leave you no favour, and for the first of those reasons. A refused
-  strike changes nothing at court.
-- Working on a draft changes no older tablet, except by a strike at a new event.
+  is smashed if the name was all that it had.
+- A strike costs 1 favour. At a new event, it's refused exactly when the name is the reigning
+  king's, no inscription in the palace has it, or it would leave you no favour, and for the first of
+  those reasons. A refused strike costs nothing and changes no tablet.
+- Working on a draft changes no older tablet, unless you try a strike at a new event. If you do,
+  it's only tested that nothing but the strike changes the palace's tablets.
 
 **Kings**
-- A new king's claim, question and orders come only from tablets in the palace or in the hands of
-  that coronation's envoys, and from which matters you have already answered for. He judges a new
-  inscription with the palace's tablets alone.
+- A new king decides his claim, question and orders knowing only the tablets in the palace, those
+  that his coronation's envoys bring, and which matters you have already answered for. He judges a
+  new inscription with the palace's tablets alone.
 - The words that he acts on are those tablets' words, and they bear out his pretext or his charge.
   A discrepancy that he raises is real: both tablets tell of one event, and differ on that part.
 - He never asks about a matter that you have answered for. If a tablet that he can read contradicts
@@ -88,9 +91,9 @@ screen.
   wasn't recut.
 - She either believes or openly rejects every claim on a surviving account. She believes nothing
   that no tablet says, and nothing that her epitaphs or survey rule out.
-- A chapter is written for each of those findings and no other, and the account that it puts into
-  words is her belief. A section on the memoirs is written just if she has any, from all of them and
-  from that doubt.
+- A chapter is written for each of her findings and no other, from what she believes of that event.
+  A section on the memoirs is written exactly when some survive, from all of them and from the doubt
+  that she cites, if any.
 
 The compiler also checks that neither her findings, her book nor a king's decisions at his
 coronation can look up anyone's real dates.
@@ -105,13 +108,15 @@ tablets (src/player.tests), and a reviewer checks each printed book against the 
   that the printed book gives her beliefs and the evidence for each rejection and doubt.
 - Reading commands, which reason is given for refusing a memoir, what a command out of its place is
   told, and that the draft on show is the result of the edits that were typed, whatever is struck.
+- That each event comes in its own king's reign. The proofs take that king to be the reigning one.
 - What witnesses and epitaphs say, and how often tablets are lost.
 - Which tablets a king picks out, that he gives any orders at all, and that the other tablet in a
   discrepancy is an envoy's.
 - How she breaks any other tie, her stated reasons, and her conclusion.
 - Other changes of favour, the kings' reactions to new inscriptions, revisions and answers, and the
   final score.
-- Which of the survey's limits goes with which story. The proofs share that table with the game.
+- Which of the survey's limits goes with which story, and whom each king reveres or resents. The
+  proofs share those tables with the game, and the kings' feelings are tested only in part.
 
 The game isn't proved never to crash. It checks a few of its own assumptions at run time, such as
 that every tablet's story is one of this game's events, and stops if one is false.
