@@ -48,3 +48,45 @@ the changed functions proved. The program has none of them.
   name, but once one is tried, nothing limits what else that scene does to the palace's tablets.
 - Playing events in the wrong reigns, so that a strike's "reigning king" is the wrong one.
 - Having Nintu resent Pim in place of Korrag. The claim on pretexts shares that table with the code.
+
+## 2027-01-08, at 60cdf9a (a second look)
+
+**No bug found.**
+
+### What was tried
+- 3,000 new games (seeds 4,000 to 6,999) on the built program, by a random player that knows only
+  what the screen shows. It checked what the review above doesn't list, and found nothing wrong in:
+  - the tablet and pretext of 8,355 claims to the throne, and the choice of 6,408 questions and the
+    price of their answers;
+  - the chamberlain's 21,891 forecasts, each against the favour then given;
+  - 179,838 stately drafts, read back into their parts, with the numbers in words;
+  - the historian's citations, reasons and conclusion, including the books of 1,326 dismissed scribes;
+  - the width of the lines. All four epithets came up, too.
+- The rules that older games go as before, against builds of the older commits. 2,000 games with no
+  strike match af723ba byte for byte. 1,000 with no memoir either match b54dc16, apart from the
+  opening and the prompts.
+- A terminal: Ctrl-D at a prompt and in mid-line, an interrupt, stopping and resuming in mid-line, a
+  resize, an arrow key, non-blocking input, and 70 seconds of waiting. Fifty games with no seed each
+  played the same again from the number that they printed.
+
+### For the owner to decide
+An owner could have wanted each of these, so none is counted as a bug. Type each move on its own line.
+
+1. **A coronation can dismiss you with no warning and no way out.** `--seed 4051`: `inflate 986;
+   omit mishap; carve; omit mishap; carve`. The last draft leaves 1 favour, so it gets no "That would
+   be the end of you". Belu's claim then costs 1, before any prompt. `--seed 4045`: `omit mishap;
+   carve; inflate 100000; carve` leads to a question at which all three answers dismiss you, and
+   none is flagged. Neither `help` nor README.md says that a king's claim can cost favour.
+2. **You can't see which tablets she found, so her book can look wrong.** `--seed 16`: `credit Belu;
+   carve; carve; tablets; read 16`. She believes that Belu led the army in 103, while his epitaph,
+   which makes him 7, is still listed "on a tomb". She never found it, but the game says only that
+   she found 14 of 21. This came up 125 times in the 3,000 books.
+3. **"Half true and half not" is said of a book with nothing false in it.** `--seed 4290`: `carve;
+   carve; truth`. The line before it says "21 right, 0 wrong and 19 missing". The epithet is the one
+   that NOTES.md gives.
+4. **At a revision, the hint for a missing part doesn't help.** `--seed 1`: `reverse; omit mishap;
+   carve; omit number; carve; deny; inflate; undo; inflate`. Both times the game says "That part is
+   already left out. `undo` starts again." It's `truth` that brings the number back, and the prompt
+   doesn't list it.
+5. **`inflate 2,5` multiplies by 25,** though `inflate 2.5` is refused. The draft shows the result
+   before it's carved.
