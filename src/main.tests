@@ -604,6 +604,40 @@ test "help explains strikes" with scenarios {
   })
 }
 
+test "a book with no fact wrong isn't called partly false" with scenarios {
+  with_game(() => {
+    expect_passages(play("carve; carve; truth", seed: 3), """
+      21 right, 0 wrong and 19 missing. You were Goatherd, and FRIEND TO FOOTNOTES. All true as
+      far as it goes, it will keep professors in work.
+      """)
+  })
+}
+
+test "a scribe who was dismissed early isn't blamed for the dark age" with scenarios {
+  with_game(() => {
+    expect play("carve; carve; truth")
+      .ends_with("THE GREAT SILENCE. Scholars call it a dark age. You were away, counting goats.")
+  })
+}
+
+test "a scribe whom the tenth carving dismissed is still to blame for the dark age" with scenarios {
+  with_game(() => {
+    printed = play(
+      [
+        "omit all; carve; credit Ashmu; omit mishap; inflate 100000; carve;",
+        "omit all; carve; omit all; carve; plead; credit Korrag; omit mishap; carve;",
+        "omit all; carve; smash; obey; {two_reversals};",
+        "deny; smash; smash; omit all; carve; carve; truth",
+      ].join(" "),
+      seed: 75,
+    )
+
+    expect printed.ends_with(
+      "You were Goatherd, and THE GREAT SILENCE. Scholars call it a dark age. It was only you."
+    )
+  })
+}
+
 table Move | typed: Str {
   carve    | "carve"
   flatter  | "omit mishap; credit oum; carve"
