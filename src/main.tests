@@ -783,3 +783,17 @@ test "the ledger agrees through all five reigns, with strikes" with scenarios {
     })
   })
 }
+
+test "the closing words are true of honest and silent scribes, however long they last"
+    with scenarios {
+  honest = Plan { strokes: [], reply: :obey, answer: :confess }
+  silent = Plan { strokes: [:omit_all], reply: :smash, answer: :deny }
+  with_game(() => {
+    endings = List.filled_by(8, seed => player.play(seed, [honest], caution: 0).screen)
+      + List.filled_by(8, seed => player.play(seed, [silent], caution: 2).screen)
+
+    for words in ["All true", "Partly true", "You were away", "It was only you"] {
+      expect endings.any(ending => ending.contains(words))
+    }
+  })
+}

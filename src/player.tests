@@ -38,8 +38,8 @@ pub type Player {
   pub readonly favour: Int = 6,
   // The numbers of the tablets that each strike reached.
   pub readonly struck: List<List<Int>> = [],
+  pub readonly screen: Text = "",
   bytes_read: Int = 0,
-  screen: Text = "",
   king: King = :ashmu,
   year: Int = 0,
   envoys: List<City> = [],
@@ -484,6 +484,7 @@ fn Player.read_the_book(edit self, seed: Int) {
   }
 
   @enter("truth")
+  var all_marks = List<Text>()
   for event in @events {
     truth = event.truth
     belief = beliefs.first_where(belief => belief.story == truth.story) else truth.blank()
@@ -493,8 +494,26 @@ fn Player.read_the_book(edit self, seed: Int) {
     })
 
     expect @screen.contains("{truth.story.title()} {marks.join(" ")} ")
+    for mark in marks { all_marks.push(mark) }
   }
 
   expect @screen.contains("Goatherd") == (@favour == 0)
+  expect following(@screen, " missing. You were ").cut_text(", and ").1 == @closing_words(all_marks)
   expect @game.wait_for_exit(1s) == 0 and @game.stderr() == ""
+}
+
+// The epithet that these marks earn, and the only remark on it that's true of this game.
+fn Player.closing_words(self, marks: [Text]) -> Text {
+  wrong = marks.count(mark => mark == "FALSE")
+  if marks.count(mark => mark == "true") >= 32 {
+    "FATHER OF HISTORY. You served liars, and the truth got through all the same."
+  } else if wrong >= 16 {
+    "FATHER OF LIES. Children will be examined on things that you made up."
+  } else if marks.count(mark => mark == "-") >= 20 {
+    cause = if @events_recorded == 10 { "It was only you" } else { "You were away, counting goats" }
+    "THE GREAT SILENCE. Scholars call it a dark age. {cause}."
+  } else {
+    book = if wrong == 0 { "All true as far as it goes" } else { "Partly true and partly not" }
+    "FRIEND TO FOOTNOTES. {book}, it will keep professors in work."
+  }
 }
