@@ -55,6 +55,9 @@
   one that wasn't recut.
 - The epithet counts her beliefs about forty facts: 32 or more right, else 16 or more wrong, else 20
   or more missing, else a muddle. A false belief counts even if a foreigner started it.
+- A muddle is called "All true as far as it goes" if no fact is wrong, and else "Partly true and
+  partly not". The Great Silence is blamed on the scribe, unless the scribe was dismissed before the
+  tenth event reached the desk, and so was "away, counting goats".
 - The end of the input is the same as `quit`, and exits with 0.
 
 ### Memoirs

@@ -10,11 +10,18 @@ table Mark | label: Str {
   unknown  | "-"
 }
 
-table Epithet | title: Str            | comment: Str {
-  historian   | "FATHER OF HISTORY"   | "You served liars, and the truth got through all the same."
-  liar        | "FATHER OF LIES"      | "Children will be examined on things that you made up."
-  eraser      | "THE GREAT SILENCE"   | "Scholars call it a dark age. It was only you."
-  muddler     | "FRIEND TO FOOTNOTES" | "Half true and half not, it will keep professors in work."
+// How the scribe's service ended. An early dismissal is one before the last event reached the desk.
+pub table Career  | title: Str {
+  retired         | "Scribe to Five Kings"
+  dismissed_late  | "Goatherd"
+  dismissed_early | "Goatherd"
+}
+
+table Epithet | title: Str {
+  historian   | "FATHER OF HISTORY"
+  liar        | "FATHER OF LIES"
+  eraser      | "THE GREAT SILENCE"
+  muddler     | "FRIEND TO FOOTNOTES"
 }
 
 // Out of a game's forty facts.
@@ -23,6 +30,15 @@ table epithet(right: Int, wrong: Int, unknown: Int) -> Epithet {
   _       | 16..=40 | _       => :liar
   _       | _       | 20..=40 => :eraser
   _       | _       | _       => :muddler
+}
+
+table comment(earned: Epithet, wrong: Int, career: Career) -> Str {
+  :historian | _ | _                => "You served liars, and the truth got through all the same."
+  :liar      | _ | _                => "Children will be examined on things that you made up."
+  :eraser    | _ | :dismissed_early => "Scholars call it a dark age. You were away, counting goats."
+  :eraser    | _ | _                => "Scholars call it a dark age. It was only you."
+  :muddler   | 0 | _                => "All true as far as it goes, it will keep professors in work."
+  :muddler   | _ | _                => "Partly true and partly not, it will keep professors in work."
 }
 
 // One for each part, in order.
@@ -35,7 +51,7 @@ fn marks(truth: Account, findings: [Finding]) -> List<Mark> {
   })
 }
 
-pub fn write(truths: [Account], findings: [Finding], was_dismissed: Bool) -> Text {
+pub fn write(truths: [Account], findings: [Finding], career: Career) -> Text {
   var lines: List<Text> = [pages.banner("WHAT ONLY YOU KNOW"), ""]
   lines.push(row("What she believes of", Part.all.map(part => part.name)))
   var all = List<Mark>()
@@ -49,9 +65,9 @@ pub fn write(truths: [Account], findings: [Finding], was_dismissed: Bool) -> Tex
   wrong = all.count(mark => mark == :wrong)
   unknown = all.size - right - wrong
   earned = epithet(right, wrong, unknown)
-  ending = if was_dismissed { "Goatherd, and" } else { "Scribe to Five Kings, and" }
+  ending = "You were {career.title}, and {earned.title}. {comment(earned, wrong, career)}"
   lines.push("\nOf {all.size} facts, she has {right} right, {wrong} wrong and {unknown} missing.")
-  lines.push("\n{prose.wrapped("You were {ending} {earned.title}. {earned.comment}")}")
+  lines.push("\n{prose.wrapped(ending)}")
   lines.join("\n")
 }
 

@@ -8,12 +8,12 @@ expect marks(retreat, []) == [:unknown, :unknown, :unknown, :unknown]
 
 test "the epithet follows what she came to believe" {
   truths = events.draw(1).map(event => event.truth)
-  honest = write(truths, truths.map(truth => believing(truth)), false)
+  honest = write(truths, truths.map(truth => believing(truth)), :retired)
   expect honest.contains("40 right, 0 wrong and 0 missing") and honest.contains("OF HISTORY")
 
   lies = truths.map(truth => believing(Account { ..truth, doer: :oum, count: 1 }))
-  expect write(truths, lies, false).contains("Scribe to Five Kings, and FATHER OF LIES")
-  expect write(truths, [], true).contains("Goatherd, and THE GREAT SILENCE")
+  expect write(truths, lies, :retired).contains("Scribe to Five Kings, and FATHER OF LIES")
+  expect write(truths, [], :dismissed_early).contains("Goatherd, and THE GREAT SILENCE")
 }
 
 test epithet {
@@ -26,4 +26,4 @@ test epithet {
   21, 0, 19 => :muddler
 }
 
-expect write([retreat], [believing(parade)], false).contains("1 right, 2 wrong and 1 missing")
+expect write([retreat], [believing(parade)], :retired).contains("1 right, 2 wrong and 1 missing")

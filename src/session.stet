@@ -14,7 +14,7 @@ import ./orders { Order }
 import ./pages
 import ./people { King, Person }
 import ./prose
-import ./reckoning
+import ./reckoning { Career }
 import ./ruin
 import ./stories { Story }
 import ./strikes
@@ -31,7 +31,7 @@ unique type Session {
   seed: Int,
   events: List<Event>,
   court: Court,
-  year: Int = 0,
+  year: Int = 0,  // of the scribe's latest scene
 }
   claim every method {
     keeps_what_left(old @court.archive.tablets, @court.archive.tablets)
@@ -68,7 +68,12 @@ fn Session.run(edit self) {
   Console.print(monograph.write(history))
   @haunt_the_library() catch Quit(_) { return }
   truths = @events.map(event => event.truth)
-  Console.print(reckoning.write(truths, history.findings, @court.has_dismissed_scribe()))
+  Console.print(reckoning.write(truths, history.findings, @career()))
+}
+
+fn Session.career(self) -> Career {
+  if not @court.has_dismissed_scribe() { return :retired }
+  if @events.any(event => event.truth.year > @year) { :dismissed_early } else { :dismissed_late }
 }
 
 // Lets the player check her citations, until they ask for the truth.
