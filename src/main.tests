@@ -638,6 +638,44 @@ test "a scribe whom the tenth carving dismissed is still to blame for the dark a
   })
 }
 
+test "once she has dug, and not before, the tablets that she never found are marked"
+    with scenarios {
+  with_game(() => {
+    printed = play(
+      "credit Belu; carve; tablets; read 4; carve; tablets; read 16; read 2; read 22",
+      seed: 16,
+    )
+
+    expect_passages(printed, """
+      4 in Ilvany a foreign annal: the Battle of the Reed Ford [
+      ...
+      a day before the army. [
+      ...
+      Of 21 tablets, she finds 14.
+      ...
+      3 in Tesh a copy: the Battle of the Reed Ford 4 never found a foreign annal:
+      ...
+      15 on a tomb Ashmu's epitaph 16 never found Belu's epitaph
+      ...
+      Tablet 16, on a tomb, Belu's epitaph: Here lies Belu, born in 96, dead in 121. She never
+      found it. [
+      ...
+      may his beer be warm for ever. [
+      ...
+      You have no such tablet. `tablets` lists them. [
+      """)
+  })
+}
+
+test "a smashed tablet is one that she never found" with scenarios {
+  with_game(() => {
+    moves = "{two_boasts}; deny; smash; carve; carve; refuse; tablets; read 2"
+    printed = run_command("--seed 1", input: moves.replace("; ", "\n")).stdout
+    expect printed.contains("\n   2  never found       an inscription: the Battle of the Reed")
+    expect printed.contains("Nobody will read it again.\n\nShe never found it.\n\n[")
+  })
+}
+
 table Move | typed: Str {
   carve    | "carve"
   flatter  | "omit mishap; credit oum; carve"
