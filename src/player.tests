@@ -57,6 +57,7 @@ pub fn play(seed: Int, plans: [Plan], caution: Int) -> Player {
   player.read_screen()
   var turn = 0
   while not player.screen.ends_with("how near she came]") {
+    player.browse(numbers: [1 + turn % player.ledger.size, player.ledger.size], never_found: [])
     plan = plans[turn % plans.size]
     if player.screen.ends_with("[deny, plead, confess]") {
       player.stand_trial(plan)
@@ -88,6 +89,34 @@ fn Player.read_screen(edit self) {
   expect printed[@bytes_read..].lines().all(line => line.size < 80)
   @screen = flat(printed[@bytes_read..])
   @bytes_read = printed.size
+}
+
+// Lists the tablets and reads these ones, and then looks back at the screen that was there before.
+fn Player.browse(edit self, numbers: [Int], never_found: [Tablet]) {
+  scene = @screen
+  @enter("tablets")
+  var listing = @screen
+  for tablet in @ledger {
+    place: Text = if never_found.has(tablet) {
+      "never found"
+    } else {
+      pages.place_name(tablet.place)
+    }
+
+    title = tablet.account().map(account => ": {account.story.title()}") else ""
+    listing = listing.strip_prefix("{tablet.number} {place} {pages.kind(tablet)}{title} ")
+      else panic("expected tablet {tablet.number}, {place}, at '{listing}'")
+  }
+
+  expect listing.starts_with("[")
+  for number in numbers {
+    tablet = @ledger[number - 1]
+    note = if never_found.has(tablet) { " She never found it." } else { "" }
+    @enter("read {number}")
+    expect @screen.starts_with("{flat(pages.tablet_page(tablet))}{note} [")
+  }
+
+  @screen = scene
 }
 
 fn Player.note(edit self, place: Place, writing: Writing) {
@@ -478,11 +507,7 @@ fn Player.read_the_book(edit self, seed: Int) {
   expect @screen.contains("{losses.lost_city.title} is mislaid")
   expect @screen.contains("Of {@ledger.size} tablets, she finds {found.size}.")
   beliefs = reviewer.review(following(@screen, "by Dr. Ione Parrish"), found)
-  for tablet in copy @ledger {
-    @enter("read {tablet.number}")
-    expect @screen.starts_with("{flat(pages.tablet_page(tablet))} [")
-  }
-
+  @browse(@ledger.map(tablet => tablet.number), @ledger.filter(tablet => not found.has(tablet)))
   @enter("truth")
   var all_marks = List<Text>()
   for event in @events {
