@@ -24,6 +24,8 @@
 11. A strike takes away that name, and no other part of any tablet or of the draft.
 12. A refused strike changes nothing.
 13. A game with no strike is untouched by the rules for strikes, apart from `help`.
+14. The tablets shown as never found are exactly those that she didn't have, and nothing gives them
+    away before the excavation.
 
 ## Other rules
 - A game has two events in each reign, drawn from three, and always opens with the parade.
@@ -45,6 +47,8 @@
 - A recut tablet keeps its first king's closing formula, and shows who had it recut.
 - No king reads a receipt, a confession, an oath or a buried memoir.
 - The scribe can read every tablet, wherever it is, unless it's smashed.
+- After the excavation, `tablets` shows "never found" for the place of each tablet that she didn't
+  find, smashed ones included, and `read` adds "She never found it." to its page.
 - One city is never found, and some tablets, receipts and epitaphs at home are lost by chance. The
   survey, confessions, oaths and buried memoirs always survive, and a smuggled memoir is lost only
   with its city. Every tablet but the survey takes its turn at the dice, even one that can't be lost.

@@ -159,12 +159,19 @@ fn label(tablet: Tablet) -> Text {
   "{kind(tablet)}: {account.story.title()}"
 }
 
-pub fn catalogue(shelf: [Tablet]) -> Text {
+pub fn catalogue(shelf: [Tablet], never_found: [Tablet]) -> Text {
   shelf
     .map(tablet => {
-      "{"{tablet.number}".pad_start(4)}  {place_name(tablet.place).pad_end(18)}{label(tablet)}"
+      place: Text = if never_found.has(tablet) { "never found" } else { place_name(tablet.place) }
+      "{"{tablet.number}".pad_start(4)}  {place.pad_end(18)}{label(tablet)}"
     })
     .join("\n")
+}
+
+// A tablet's page as the player reads it.
+pub fn reading(tablet: Tablet, never_found: [Tablet]) -> Text {
+  page = tablet_page(tablet)
+  if never_found.has(tablet) { "{page}\n\nShe never found it." } else { page }
 }
 
 pub fn tablet_page(tablet: Tablet) -> Text {

@@ -41,7 +41,7 @@ test "the dates and limits that she cites can be read on their tablets" {
 test "an oath names its memoir, and no event" {
   expect page(oath(9, 2))
     == "Tablet 9, in the temple, an oath: I, the scribe, swear that tablet 2 is a forgery."
-  expect catalogue([oath(9, 2)]) == "   9  in the temple     an oath"
+  expect catalogue([oath(9, 2)], never_found: []) == "   9  in the temple     an oath"
 }
 
 test "a draft shows its inscription, and lists its parts" {

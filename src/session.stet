@@ -18,6 +18,7 @@ import ./reckoning { Career }
 import ./ruin
 import ./stories { Story }
 import ./strikes
+import ./tablets { Tablet }
 import ./tastes
 
 // The player typed `quit`, or the input ended.
@@ -31,7 +32,8 @@ unique type Session {
   seed: Int,
   events: List<Event>,
   court: Court,
-  year: Int = 0,  // of the scribe's latest scene
+  year: Int = 0,                   // of the scribe's latest scene
+  never_found: List<Tablet> = [],  // empty until the excavation
 }
   claim every method {
     keeps_what_left(old @court.archive.tablets, @court.archive.tablets)
@@ -63,7 +65,9 @@ fn Session.run(edit self) {
   @court.end_age(@events)
   held = @court.archive.tablets
   losses = ruin.draw(@seed, held)
-  say(narration.excavation(losses.lost_city, losses.survivors(held).size, held.size))
+  found = losses.survivors(held)
+  @never_found = held.filter(tablet => not found.has(tablet))
+  say(narration.excavation(losses.lost_city, found.size, held.size))
   history = @court.history(losses)
   Console.print(monograph.write(history))
   @haunt_the_library() catch Quit(_) { return }
@@ -408,9 +412,9 @@ fn Session.ask(edit self, choices: Str) -> Command {
 
 fn Session.page(self, query: Query) -> Text {
   match query {
-    :tablets => pages.catalogue(@court.archive.tablets)
+    :tablets => pages.catalogue(@court.archive.tablets, @never_found)
     :read(number) => {
-      @court.archive.get(number).map(tablet => pages.tablet_page(tablet))
+      @court.archive.get(number).map(tablet => pages.reading(tablet, @never_found))
         else "You have no such tablet. `tablets` lists them."
     }
     :people => pages.people_in(@year)
