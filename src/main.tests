@@ -676,6 +676,24 @@ test "a smashed tablet is one that she never found" with scenarios {
   })
 }
 
+test "she doesn't call a memoir earlier than a tablet that was recut a reign before it"
+    with scenarios {
+  with_game(() => {
+    printed = play(
+      [
+        "reverse; carve; reverse; inflate 10000; carve; obey; reverse; carve; carve;",
+        "plead; reverse; bury; refuse",
+      ].join(" "),
+      seed: 5,
+    )
+
+    expect_passages(printed, """
+      I reject the triumph on tablet 2: tablet 14 (a memoir under a floor) calls it a failure, and
+      I know a chisel mark when I see one.
+      """)
+  })
+}
+
 table Move | typed: Str {
   carve    | "carve"
   flatter  | "omit mishap; credit oum; carve"

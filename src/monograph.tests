@@ -181,3 +181,20 @@ test "an impossible memoir loses as any impossible tablet does" {
   text = book([survey, memoir(2, Account { ..parade, count: 60_001 }), inscribed(3, retreat)])
   expect text.contains("calls it a failure, and I trust least a text that asserts the impossible")
 }
+
+test "an impossible memoir wins by the chisel marks, if any tablet that it beats has them" {
+  fantasy = Account { ..parade, count: 60_001 }
+  diary = memoir(2, Account { ..fantasy, doer: :pim, outcome: :failure })
+  expect book([survey, diary, inscribed(3, fantasy)]).contains("names Pim, and of two fantasies")
+
+  (third, fourth) = each((recut, official), (official, recut))
+  text = book([
+    survey,
+    diary,
+    reporting(3, :palace, third, fantasy),
+    reporting(4, :palace, fourth, fantasy),
+  ])
+
+  expect text.contains("names Pim, and I know a chisel mark when I see one.")
+  expect text.contains("tablet 2 (a memoir under a floor) calls it a failure.")
+}
