@@ -140,6 +140,18 @@ test reason {
   :annal, official, true       => "a scribe who admits the mishap has earned my trust"
 }
 
+test "a reviewer finds no fault in her reason, however three tablets split over a name" {
+  dissenter = each(2..5)
+  var shelf: List<Tablet> = [survey]
+  for number in 2..5 {
+    doer = if number == dissenter { Person.pim } else { Person.ashmu }
+    account = Account { ..parade, doer, count: each(60_000, 60_001) }
+    shelf.push(reporting(number, :palace, each(official, recut, :annal, :memoir), account))
+  }
+
+  _ = reviewer.review(write(historian.study(shelf)), shelf)
+}
+
 test "she says that the sources agree only if they do" {
   sent = inscribed(3, parade, :abroad(:tesh))
   expect book([inscribed(2, parade), sent]).contains("The sources agree.")

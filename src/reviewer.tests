@@ -157,9 +157,7 @@ fn review_chapter(chapter: Str, survivors: [Tablet]) -> Account {
       cited = survivors.first_where(tablet => tablet.number == numbers_in(evidence)[0])
         else panic("she cites a tablet that wasn't found: {evidence}")
       review_evidence(evidence, cited, statement, part, belief)
-      if cited.account() is not none and evidence.cut_text(", and ").1 is some(reason) {
-        expect tellers.any(teller => is_true_reason(reason.cut('.').0, teller, cited, survivors))
-      }
+      if cited.account() is not none { review_reason(evidence, tellers, cited, chapter, survivors) }
     }
   }
 
@@ -178,9 +176,36 @@ fn review_evidence(evidence: Str, cited: Tablet, rejected: Statement, part: Part
   expect following(evidence, ")").trim_chars(ascii_set(", ")).replace(".", ",").starts_with(words)
 }
 
+// She gives a reason only once in a chapter, so this rejection may have none.
+fn review_reason(
+  evidence: Str,
+  tellers: [Tablet],
+  cited: Tablet,
+  chapter: Str,
+  survivors: [Tablet],
+) {
+  given = evidence.cut_text(", and ").1.map(rest => rest.cut('.').0)
+  if is_memoir(cited) and is_fantasy(cited, survivors) and tellers.any(teller => is_recut(teller)) {
+    chisel = "I know a chisel mark when I see one"
+    expect (given else chisel) == chisel and chapter.contains(chisel)
+  }
+
+  reason = given else return
+  expect chapter.count(reason) == 1
+  expect tellers.any(teller => is_true_reason(reason, teller, cited, survivors))
+}
+
+// Whether the tablets show that the first has the earlier words. They're numbered as they're cut,
+// but a recutting has no number. It comes after all that was written at the time of the event, and
+// may come before or after a memoir.
+fn is_shown_earlier(first: Tablet, second: Tablet) -> Bool {
+  if is_recut(first) == is_recut(second) { return first.number < second.number }
+  is_recut(second) and not is_memoir(first)
+}
+
 // Whether her reason for preferring the cited tablet is true of the two.
 fn is_true_reason(reason: Str, rejected: Tablet, cited: Tablet, survivors: [Tablet]) -> Bool {
-  is_earlier = (is_recut(cited), cited.number) < (is_recut(rejected), rejected.number)
+  is_earlier = is_shown_earlier(cited, rejected)
   source = cited.report()?.source
   has_doubts = not caught_memoirs(survivors).is_empty()
   match reason {
