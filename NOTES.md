@@ -84,6 +84,8 @@
   she trusts more. "Nobody lies to a diary" is her reason when a trusted one wins, except over an
   impossible or recut tablet. If several tablets make one rejected claim, her reason is about the one
   that she trusts most.
+- When she prefers an impossible memoir, and any tablet in that rejection is recut, her reason is
+  "I know a chisel mark when I see one". She gives each reason only once in a chapter.
 - Her conclusion counts memoirs as the scribe's work, like inscriptions. A memoir that is caught out
   counts against the scribe there, even if she rejects none of its words.
 - She ignores an oath whose memoir is lost, so she may still have "not found a line" of the scribe's.

@@ -84,7 +84,12 @@ fn refutation(alike: [Rejection], edit reasons_given: List<Text>) -> Text {
   cited = pages.citation(strongest.objection.source)
   evidence = match strongest.objection.ground {
     :contradicted(statement, trust) => {
-      reason: Text = preference(strongest.witness.trust, trust)
+      // Two impossible tablets tie, and she can't tell whether a memoir came before a recutting.
+      wins_by_chisel_marks = trust == :discredited
+        and strongest.objection.source.is_memoir()
+        and alike.any(rejection => rejection.witness.tablet.colophon()?.recut_under is not none)
+      rejected_as: Trust = if wins_by_chisel_marks { :recut } else { strongest.witness.trust }
+      reason: Text = preference(rejected_as, trust)
       because = if reasons_given.has(reason) { "" } else { ", and {reason}" }
       reasons_given.push(reason)
       "{cited} {inscriptions.asserts(statement)}{because}"
