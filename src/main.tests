@@ -694,6 +694,32 @@ test "she doesn't call a memoir earlier than a tablet that was recut a reign bef
   })
 }
 
+test "the hint for a missing part is `truth` if the tablet lacks it, and otherwise `undo`"
+    with scenarios {
+  with_game(() => {
+    printed = play(
+      [
+        "reverse; omit mishap; carve; omit number; inflate; carve; deny; inflate; omit number;",
+        "omit outcome; reverse; undo; reverse; truth; inflate",
+      ].join(" ")
+    )
+
+    expect_passages(printed, """
+      That part is already left out. `undo` starts again. [omit PART,
+      ...
+      That part is already left out. `truth` starts again from what happened. [obey,
+      ...
+      That part is already left out. `truth` starts again from what happened. [obey,
+      ...
+      That part is already left out. `undo` starts again. [obey,
+      ...
+      name: Pim; outcome: failure; number: -; mishap: told
+      ...
+      name: Pim; outcome: triumph; number: 20; mishap: told
+      """)
+  })
+}
+
 table Move | typed: Str {
   carve    | "carve"
   flatter  | "omit mishap; credit oum; carve"
