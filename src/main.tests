@@ -1,7 +1,8 @@
 // These tests play the real program on a simulated machine.
 import server/scenarios { run_command }
+import ./accounts { Edit, Part }
 import ./people { King, Person }
-import ./player { Plan, Secret }
+import ./player { Plan, Secret, Stroke }
 import ./reviewer { flat, following }
 
 fn with_game(scene: fn()) { scenarios.run(main, autostart: false, scene) }
@@ -877,5 +878,24 @@ test "the closing words are true of honest and silent scribes, however long they
     for words in ["All true", "Partly true", "You were away", "It was only you"] {
       expect endings.any(ending => ending.contains(words))
     }
+  })
+}
+
+test "following the hint brings back any part, whether the draft or the tablet lost it"
+    with scenarios {
+  (part, change) = each(
+    (Part.name, Edit.omit(:name)),
+    (Part.outcome, Edit.omit(:outcome)),
+    (Part.outcome, Edit.reverse),
+    (Part.number, Edit.omit(:number)),
+    (Part.number, Edit.inflate(2)),
+    (Part.mishap, Edit.omit(:mishap)),
+  )
+
+  omit = Stroke.change(:omit(part))
+  plan = Plan { strokes: [omit, :change(change), omit], reply: :obey, answer: :confess }
+  with_game(() => {
+    games = List.filled_by(3, seed => player.play(seed, [plan], caution: 3))
+    expect games.any(game => game.hints_followed == ["undo", "truth"])
   })
 }

@@ -38,6 +38,7 @@ pub type Player {
   pub readonly favour: Int = 6,
   // The numbers of the tablets that each strike reached.
   pub readonly struck: List<List<Int>> = [],
+  pub readonly hints_followed: List<Text> = [],
   pub readonly screen: Text = "",
   bytes_read: Int = 0,
   king: King = :ashmu,
@@ -347,11 +348,35 @@ fn Player.drafted(edit self, first: Account, strokes: [Stroke], patron: King) ->
       :undo => first
     }
 
-    if next is some(changed) { draft = changed } else { @enter("look") }
+    if next is some(changed) {
+      draft = changed
+    } else if part_needed_by(stroke) is some(part) and draft.says(part) is none {
+      draft = @follow_hint(part, first)
+    } else {
+      @enter("look")
+    }
+
     expect @screen.starts_with(flat(pages.draft(draft, patron)))
   }
 
   draft
+}
+
+table part_needed_by(stroke: Stroke) -> Part? {
+  :change(:omit(part)) => part
+  :change(:inflate(_)) => Part.number
+  :change(:reverse)    => Part.outcome
+  _                    => none
+}
+
+// Types the command that the hint names, and returns the draft that this should make.
+fn Player.follow_hint(edit self, missing: Part, first: Account) -> Account {
+  command: Text = following(@screen, "That part is already left out. `").cut('`').0
+  expect command == if first.says(missing) is none { "truth" } else { "undo" }
+  @enter(command)
+  expect not following(@screen, " {missing.name}: ").starts_with("-")
+  @hints_followed.push_unique(command)
+  if command == "undo" { first } else { @truth_of(first) }
 }
 
 fn typed(stroke: Stroke) -> Text {
