@@ -26,6 +26,7 @@
 13. A game with no strike is untouched by the rules for strikes, apart from `help`.
 14. The tablets shown as never found are exactly those that she didn't have, and nothing gives them
     away before the excavation.
+15. Following the hint for a missing part brings that part back.
 
 ## Other rules
 - A game has two events in each reign, drawn from three, and always opens with the parade.
@@ -35,6 +36,8 @@
   the limit.
 - Only people who have been born can be named, though for any event. The god has no dates.
 - A draft with all four parts omitted makes no tablet. In a revision, it smashes the tablet.
+- Omitting, inflating or reversing a part that's left out is refused with a hint: `truth` if the
+  tablet under revision itself lacks the part, and otherwise `undo`.
 - A clerk's receipt gives the true name and number. A foreign annal gives the true name and the
   mishap, and always calls the event a failure.
 - A copy is sent when its tablet is first carved. A revision is never sent abroad.

@@ -76,10 +76,7 @@ pub spec fn differ_on(a: Account, b: Account, part: Part) -> Bool {
 
 pub type Edit = omit(Part) | inflate(Factor) | reverse | credit(Person)
 
-pub table EditError | message: Str {
-  left_out          | "That part is already left out. `undo` starts again."
-  too_large         | "There is no sign for a number that large."
-}
+pub type EditError = left_out(Part) | too_large
 
 pub fn Account.edited(self, change: Edit) -> Account {
   claim if succeeds { result.story == @story and result.year == @year }
@@ -107,15 +104,15 @@ pub fn Account.edited(self, change: Edit) -> Account {
 
   match change {
     :omit(part) => {
-      if @says(part) is none { fail EditError.left_out }
+      if @says(part) is none { fail EditError.left_out(part) }
       @without(part)
     }
     :inflate(factor) => {
-      count = @count else fail EditError.left_out
+      count = @count else fail EditError.left_out(:number)
       Account { ..self, count: count.checked_mul(factor) else fail EditError.too_large }
     }
     :reverse => {
-      outcome = @outcome else fail EditError.left_out
+      outcome = @outcome else fail EditError.left_out(:outcome)
       Account { ..self, outcome: if outcome == :triumph { :failure } else { :triumph } }
     }
     :credit(person) => Account { ..self, doer: person }

@@ -18,7 +18,9 @@ test "omitting all four parts leaves a blank" {
 }
 
 test "what's left out can't be edited" {
-  expect retreat.blank().edited(each(Edit.reverse, :inflate(2), :omit(:name))) fails :left_out
+  expect retreat.blank().edited(:reverse) fails :left_out(:outcome)
+  expect retreat.blank().edited(:inflate(2)) fails :left_out(:number)
+  expect retreat.blank().edited(:omit(:name)) fails :left_out(:name)
 }
 
 expect retreat.edited(:inflate(Int.max_value())) fails :too_large

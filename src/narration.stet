@@ -1,4 +1,5 @@
 // The words for what happens at court. Each function returns one paragraph.
+import ./accounts { Account, EditError }
 import ./court { Favour, max_favour }
 import ./events { Event }
 import ./hearings { Hearing, Ruling }
@@ -51,6 +52,17 @@ pub fn hiding(memoir: Tablet) -> Text {
 
 pub fn striking(person: Person, numbers: [Int]) -> Text {
   "You chisel the name of {person.title} off {pages.tablet_list(numbers)}."
+}
+
+// `first_draft` is what `undo` goes back to.
+pub fn failed_edit(problem: EditError, first_draft: Account) -> Str {
+  match problem {
+    :left_out(part) if first_draft.says(part) is none => {
+      "That part is already left out. `truth` starts again from what happened."
+    }
+    :left_out(_) => "That part is already left out. `undo` starts again."
+    :too_large => "There is no sign for a number that large."
+  }
 }
 
 pub fn signed(points: Int) -> Text {

@@ -376,7 +376,7 @@ fn Session.redrafted(self, job: Job, draft: Account, command: DeskCommand) -> Ac
       none
     }
     :change(change) => draft.edited(change) catch e {
-      say(e.message)
+      say(narration.failed_edit(e, job.first_draft()))
       return none
     }
     :omit_all => draft.blank()
