@@ -721,6 +721,20 @@ test "the hint for a missing part is `truth` if the tablet lacks it, and otherwi
   })
 }
 
+test "`inflate 2,5` is refused as `inflate 2.5` is, and so is any other misplaced comma"
+    with scenarios {
+  with_game(() => {
+    number = each("2.5", "2,5", ",5", "5,", "10,00", "1000,000", "0,005", "1,,000")
+    expect_passages(play("inflate {number}; inflate 2,500; undo; inflate 1,000,000"), """
+      smuggle CITY] Inflate by a whole number, 2 or more,
+      ...
+      number: 117,500;
+      ...
+      number: 47,000,000;
+      """)
+  })
+}
+
 table Move | typed: Str {
   carve    | "carve"
   flatter  | "omit mishap; credit oum; carve"
