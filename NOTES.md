@@ -34,6 +34,7 @@
   A scribe who runs out is dismissed, and the game goes straight on to the historian.
 - A number is grand if it's over a tenth of the Great Survey's limit, and impossible if it's over
   the limit.
+- `inflate` takes a number with commas only if it's written as the game prints numbers, like 2,500.
 - Only people who have been born can be named, though for any event. The god has no dates.
 - A draft with all four parts omitted makes no tablet. In a revision, it smashes the tablet.
 - Omitting, inflating or reversing a part that's left out is refused with a hint: `truth` if the

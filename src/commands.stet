@@ -77,7 +77,12 @@ pub fn parse(line: Str) -> Command {
 
 fn change(made: Edit) -> Command { :desk(:change(made)) }
 
-fn parse_factor(word: Str) -> Factor? { Factor.of(try word.replace(",", "").to_int()) }
+// A number with commas has to be written as the game prints it.
+fn parse_factor(word: Str) -> Factor? {
+  number = try word.replace(",", "").to_int()
+  if word.has(',') and word != number.with_commas() { return none }
+  Factor.of(number)
+}
 
 test parse {
   "omit the mishap" => change(:omit(:mishap))
