@@ -1,10 +1,7 @@
 # Notes
 
 ## Open questions about the spec
-- A strike is to take a name off "the tablets that you have carved", and the scribe also carves
-  copies, memoirs and confessions. Rules 1 and 7 say that copies and memoirs never change, and a
-  confession is sealed up in the temple. So here a strike reaches only the inscriptions in the
-  palace, and if the name is only elsewhere, "You find nothing to strike."
+None.
 
 ## Rules that must always hold
 1. A copy that has left the palace never changes.
@@ -98,6 +95,8 @@
 - At a new event, `strike NAME` takes that name off every inscription in the palace, for 1 favour
   however many there are. The draft is then shown again, unchanged, and is still to be carved. The
   scribe may strike as often as there is favour to pay.
+- It never reaches a copy, a memoir or a confession. If the name is only on those, "You find nothing
+  to strike."
 - A struck tablet reads as if the name had been omitted, and counts as recut under the reigning king.
   Its closing formula stays, even if that names the same person. One with no part left is smashed
   instead, and is listed among those struck. One that's already smashed doesn't count.

@@ -592,6 +592,31 @@ test "a name that's only on a copy, a memoir or a confession can't be struck" wi
   })
 }
 
+test "a strike reaches the palace's inscription, and not its copy or a smuggled memoir"
+    with scenarios {
+  with_game(() => {
+    printed = play(
+      [
+        "credit Pim; reverse; omit mishap; smuggle tesh; carve; strike Pim; read 2; read 3; read 4;",
+        "strike Pim",
+      ].join(" "),
+      seed: 35,
+    )
+
+    expect_passages(printed, """
+      You chisel the name of Pim off tablet 3.
+      ...
+      a memoir: Year 103. What I did not tell the king. Pim went out
+      ...
+      a recut inscription: In the year 103 of the City, one whose name is not for clay
+      ...
+      a copy: In the year 103 of the City, Pim the Cook
+      ...
+      You find nothing to strike. [
+      """)
+  })
+}
+
 test "a strike out of its place is refused first for not naming anyone" with scenarios {
   with_game(() => {
     scene = each(two_boasts, "{two_boasts}; deny", "carve; carve")
