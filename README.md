@@ -94,6 +94,8 @@ up at the right prompts is only tested.
 - A chapter is written for each of her findings and no other, from what she believes of that event.
   A section on the memoirs is written exactly when some survive, from all of them and from the doubt
   that she cites, if any.
+- The game's list of tablets that were never found is empty for as long as you serve. After the
+  excavation, it has just those that she didn't have. How they're shown is only tested.
 
 The compiler also checks that neither her findings, her book nor a king's decisions at his
 coronation can look up anyone's real dates.

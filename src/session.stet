@@ -39,8 +39,11 @@ unique type Session {
     keeps_what_left(old @court.archive.tablets, @court.archive.tablets)
   }
   claim every method { @seed == old @seed and @events == old @events }
+  claim every method except [run] { @never_found == old @never_found }
 
 pub fn play(seed: Int) {
+  claim before Session.run(session) { session.never_found.is_empty() }
+
   Console.print(pages.opening)
   Console.print("\nThis is game {seed}. Type `help` at any time.")
   var session = Session { input: io.stdin(), seed, events: events.draw(seed), court: Court.new() }
@@ -57,6 +60,16 @@ fn Session.run(edit self) {
 
   claim before monograph.write(history) {
     last Court.history returned studied and history == studied
+  }
+
+  // Nothing is marked as never found while the scribe serves. Afterward, just what she lacked is.
+  claim before Session.serve(session) { session.never_found == old @never_found }
+  claim before Session.haunt_the_library(session) {
+    last Court.history(studied, lost) returned _
+      and session.court == studied
+      and every tablet in studied.archive.tablets {
+        session.never_found.has(tablet) == not ruin.survives(tablet, lost)
+      }
   }
 
   claim if succeeds { Session.serve called and monograph.write called }
@@ -411,6 +424,9 @@ fn Session.ask(edit self, choices: Str) -> Command {
 }
 
 fn Session.page(self, query: Query) -> Text {
+  claim before pages.catalogue(_, marked) { marked == @never_found }
+  claim before pages.reading(_, marked) { marked == @never_found }
+
   match query {
     :tablets => pages.catalogue(@court.archive.tablets, @never_found)
     :read(number) => {
