@@ -293,6 +293,8 @@ test "denying a memoir is free, but the historian finds the oath" with scenarios
       You have been dead for some time, and can only read.
       ...
       19 right, 0 wrong and 21 missing
+      ...
+      You were away, counting goats.
       """)
   })
 }
@@ -316,6 +318,8 @@ test "a confession that agrees with a memoir gives no cause for doubt" with scen
       out on 1 event of 2.
       ...
       16 right, 0 wrong and 24 missing
+      ...
+      You were away, counting goats.
       """)
   })
 }
@@ -334,6 +338,8 @@ test "a receipt catches out a lying memoir" with scenarios {
       out on 2 events of 2.
       ...
       16 right, 0 wrong and 24 missing
+      ...
+      You were away, counting goats.
       """)
   })
 }
@@ -358,6 +364,8 @@ test "an impossible memoir that's lost counts for nothing" with scenarios {
       out on 3 events of 3.
       ...
       15 right, 2 wrong and 23 missing
+      ...
+      You were away, counting goats.
       """)
   })
 }
@@ -385,6 +393,8 @@ test "an impossible memoir that's found spoils the others" with scenarios {
       out on 3 events of 3.
       ...
       17 right, 0 wrong and 23 missing
+      ...
+      You were away, counting goats.
       """)
   })
 }
@@ -573,6 +583,8 @@ test "the historian sees the chisel marks of a strike, and not the name" with sc
       recutting under Ezzo.
       ...
       20 right, 9 wrong and 11 missing
+      ...
+      Partly true and partly not, it will keep professors in work.
       """)
   })
 }

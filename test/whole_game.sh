@@ -43,3 +43,11 @@ expect_text 'The scribe speaks in private on tablet 2.'
 [ "$(grep -c '^You chisel the name of Ashmu' out)" = 1 ]
 [ "$(grep -c '^You find nothing to strike' out)" = 99999 ]
 expect_text 'a copy: In the year 103 of the City, Ashmu the Immense'
+
+# A number of ten megabytes is refused, however well its commas are placed.
+{ printf 'inflate 1'; yes ,000 | head -n 2500000 | tr -d '\n'; echo; } | "$PROGRAM" --seed 1 > out
+expect_text 'Inflate by a whole number'
+
+# A hundred thousand readings of a tablet that she never found all say so.
+{ printf 'credit Belu\ncarve\ncarve\n'; yes 'read 16' | head -n 100000; } | "$PROGRAM" --seed 16 > out
+[ "$(grep -c '^She never found it' out)" = 100000 ]
