@@ -33,6 +33,8 @@ A name that suits one king can ruin you under the next. At a new event, `strike 
 all your inscriptions in the palace, for 1 favour. They then count as recut, and one that had only
 the name is smashed. Copies, memoirs and confessions keep the name.
 
+Once her book is out, `read N` checks her sources, and `tablets` shows which ones she never found.
+
 ## What's proved
 
 These are about the tablets and findings that the game holds, and stop short of the words on the
@@ -110,13 +112,14 @@ tablets (src/player.tests), and a reviewer checks each printed book against the 
   that the printed book gives her beliefs and the evidence for each rejection and doubt.
 - Reading commands, which reason is given for refusing a memoir, what a command out of its place is
   told, and that the draft on show is the result of the edits that were typed, whatever is struck.
+- That following the hint for a missing part brings it back.
 - That each event comes in its own king's reign. The proofs take that king to be the reigning one.
 - What witnesses and epitaphs say, and how often tablets are lost.
 - Which tablets a king picks out, that he gives any orders at all, and that the other tablet in a
   discrepancy is an envoy's.
 - How she breaks any other tie, her stated reasons, and her conclusion.
-- Other changes of favour, the kings' reactions to new inscriptions, revisions and answers, and the
-  final score.
+- Other changes of favour, the kings' reactions to new inscriptions, revisions and answers, the
+  final score and the closing words.
 - Which of the survey's limits goes with which story, and whom each king reveres or resents. The
   proofs share those tables with the game, and the kings' feelings are tested only in part.
 
