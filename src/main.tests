@@ -658,21 +658,22 @@ test "a scribe who was dismissed early isn't blamed for the dark age" with scena
   })
 }
 
-test "a scribe whom the tenth carving dismissed is still to blame for the dark age" with scenarios {
-  with_game(() => {
-    printed = play(
-      [
-        "omit all; carve; credit Ashmu; omit mishap; inflate 100000; carve;",
-        "omit all; carve; omit all; carve; plead; credit Korrag; omit mishap; carve;",
-        "omit all; carve; smash; obey; {two_reversals};",
-        "deny; smash; smash; omit all; carve; carve; truth",
-      ].join(" "),
-      seed: 75,
-    )
+test "the dark age is the scribe's doing if the tenth carving dismissed them, but not the ninth"
+    with scenarios {
+  eight_events = [
+    "omit all; carve; credit Ashmu; omit mishap; inflate 100000; carve;",
+    "omit all; carve; omit all; carve; plead; credit Korrag; omit mishap; carve;",
+    "omit all; carve; smash; obey; {two_reversals}",
+  ].join(" ")
 
-    expect printed.ends_with(
+  with_game(() => {
+    tenth = play("{eight_events}; deny; smash; smash; omit all; carve; carve; truth", seed: 75)
+    expect tenth.ends_with(
       "You were Goatherd, and THE GREAT SILENCE. Scholars call it a dark age. It was only you."
     )
+
+    ninth = play("{eight_events}; deny; refuse; refuse; carve; truth", seed: 75)
+    expect ninth.contains("--- Year 144") and ninth.ends_with("You were away, counting goats.")
   })
 }
 
