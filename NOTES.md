@@ -1,29 +1,22 @@
 # Notes
 
-## Open questions about the spec
-None.
-
 ## Rules that must always hold
-1. A copy that has left the palace never changes.
+1. A tablet outside the palace, such as a copy or a memoir, never changes or moves.
 2. A ruler uses only the tablets in the palace and those that an envoy has brought, and orders
    revisions only of those in the palace.
 3. The historian uses only the tablets that survive. She never knows what really happened.
 4. Whenever she rejects a claim, she cites a conflicting text, or an impossibility in its dates or
    numbers. She never drops a claim in silence.
 5. She never believes what her own tablets show to be impossible.
-6. A tablet says what I chose: each edit changes the one thing that it names.
-7. A memoir says what the draft said, and never changes or moves.
-8. She doubts the memoirs exactly when a surviving tablet catches out a surviving memoir, and then
+6. She doubts the memoirs exactly when a surviving tablet catches out a surviving memoir, and then
    cites both.
-9. Her conclusion never denies what her book says.
-10. A game with no memoir is untouched by the rules for memoirs, apart from the opening, the prompts
-    and `help`.
-11. A strike takes away that name, and no other part of any tablet or of the draft.
-12. A refused strike changes nothing.
-13. A game with no strike is untouched by the rules for strikes, apart from `help`.
-14. The tablets shown as never found are exactly those that she didn't have, and nothing gives them
-    away before the excavation.
-15. Following the hint for a missing part brings that part back.
+7. Her conclusion never denies what her book says.
+8. An inscription or a memoir says what the scribe chose. An edit changes only the part of the draft
+   that it names. A strike takes away only that name, leaves the draft alone, and changes nothing if
+   it's refused.
+9. The tablets shown as never found are exactly those that she didn't have, and nothing gives them
+   away before the excavation.
+10. Following the hint for a missing part brings that part back.
 
 ## Other rules
 - A game has two events in each reign, drawn from three, and always opens with the parade.

@@ -35,8 +35,8 @@ pub fn account_in(text: Str, story: Story, year: Int) -> Account {
   }
 }
 
-// Holds the book to rules 3, 4, 5, 8 and 9 of NOTES.md, and to its own word. Returns the beliefs
-// that it prints.
+// Holds the book to rules 3 to 7 of NOTES.md, and to its own word. Returns the beliefs that it
+// prints.
 pub fn review(book: Str, survivors: [Tablet]) -> List<Account> {
   text = flat(book)
   chapters = text.cut_text("--- Conclusion").0.split_text("--- Year ").list()[1..]
