@@ -2,6 +2,8 @@ import ./accounts { Edit }
 import ./monograph
 import ./narration
 import ./pages
+import ./printouts { following }
+import ./reviewer
 
 fn parade() -> Event {
   Event { ..events.draw(1)[0], copy_for: :tesh, witness: :foreigner(:qarn) }
@@ -245,20 +247,18 @@ test "in any game, the printed book names the source for each rejection" (
   rest: List<Whim>,
 ) {
   court = played(seed, rest + [first])
-  history = court.history(ruin.draw(seed, court.archive.tablets))
-  findings = history.findings
-  chapters = monograph.write(history).split_text("--- Year ").list()[1..]
-  expect chapters.size == findings.size
-  for index, finding in findings {
-    bullets =
-      chapters[index].words().list().join(" ").split_text("* I reject ").list()[1..].map(b => "{b}")
-    for rejection in finding.rejections {
-      expect bullets.any(bullet => {
-        (rejected, some(evidence)) = bullet.cut(':') else return false
-        numbers = rejected.split_text(" on tablet").last() else return false
-        numbers.replace(",", "").words().has("{rejection.witness.tablet.number}")
-          and evidence.contains(pages.citation(rejection.objection.source))
-      })
+  losses = ruin.draw(seed, court.archive.tablets)
+  history = court.history(losses)
+  book = monograph.write(history)
+  expect reviewer.review(book, losses.survivors(court.archive.tablets))
+    == history.findings.map(finding => finding.believed)
+
+  // The reviewer accepts any tablet that bears her out, but it has to be the one in her findings.
+  for index, chapter in reviewer.chapters_in(book) {
+    for rejection in history.findings[index].rejections {
+      statement = rejection.witness.account.says(rejection.part) else panic("its tablet says it")
+      evidence = following(reviewer.rejection_in(chapter, statement), ": ")
+      expect evidence.contains(pages.citation(rejection.objection.source))
     }
   }
 }

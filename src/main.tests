@@ -3,7 +3,7 @@ import server/scenarios { run_command }
 import ./accounts { Edit, Part }
 import ./people { King, Person }
 import ./player { Plan, Secret, Stroke }
-import ./reviewer { flat, following }
+import ./printouts { expect_passages, flat }
 
 fn with_game(scene: fn()) { scenarios.run(main, autostart: false, scene) }
 
@@ -11,7 +11,7 @@ fn with_game(scene: fn()) { scenarios.run(main, autostart: false, scene) }
 fn play(typed: Str, seed: Int = 1) -> Text {
   run = run_command("--seed {seed}", input: typed.replace("; ", "\n"))
   expect run.exit_code == 0 and run.stderr == ""
-  run.stdout.words().filter(word => word != "|").join(" ")
+  flat(run.stdout)
 }
 
 test "the retreat becomes a parade" with scenarios {
@@ -166,13 +166,6 @@ test "she doesn't take a tablet's figure, and then deny taking its word" with sc
     expect not printed.contains("I do not take the word")
     expect printed.contains("I trust least a text that asserts the impossible.")
   })
-}
-
-// `passages` are separated by "...", and have to be printed in that order.
-fn expect_passages(printed: Str, passages: Str) {
-  var rest = printed
-  wanted = flat(passages)
-  for passage in wanted.split_text(" ... ") { rest = following(rest, passage) }
 }
 
 test "a buried memoir takes the next number, and is the reign's only one" with scenarios {

@@ -1,9 +1,10 @@
 import ./people { Life }
+import ./printouts { flat, following }
 import ./reviewer
 import ./samples { inscribed, memoir, oath, parade, reporting, retreat, survey }
 import ./tablets { Colophon, Source, Tablet }
 
-fn book(shelf: [Tablet]) -> Text { write(historian.study(shelf)).words().list().join(" ") }
+fn book(shelf: [Tablet]) -> Text { flat(write(historian.study(shelf))) }
 
 test "a tablet and its copy are refuted together, by a named source" {
   annal = reporting(4, :abroad(:qarn), :annal, Account { ..retreat, count: none })
@@ -123,7 +124,7 @@ fn reason(rejected: Source, preferred: Source, has_mishap: Bool) -> Text {
     reporting(3, :palace, preferred, Account { ..parade, doer: :pim, has_mishap }),
   ]
 
-  reviewer.following(book(shelf), "names Pim, and ").cut('.').0
+  following(book(shelf), "names Pim, and ").cut('.').0
 }
 
 const official = Source.inscription(Colophon { cut_under: :ashmu })

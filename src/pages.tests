@@ -1,5 +1,5 @@
 import ./people { Life }
-import ./reviewer { flat }
+import ./printouts { flat, numbers_in }
 import ./samples { inscribed, memoir, oath, parade, reporting, retreat, survey }
 import ./tablets { Colophon, Source }
 
@@ -35,7 +35,7 @@ test "a recut tablet keeps its first king's formula, and shows who had it recut"
 test "the dates and limits that she cites can be read on their tablets" {
   tomb = Tablet { number: 9, place: :tomb, writing: :epitaph(:belu, Life { born: 96, died: 121 }) }
   expect page(tomb).ends_with("Here lies Belu, born in 96, dead in 121.")
-  expect reviewer.numbers_in(page(survey)) == [1, 60_000, 20_000, 90_000, 800, 3_000]
+  expect numbers_in(page(survey)) == [1, 60_000, 20_000, 90_000, 800, 3_000]
 }
 
 test "an oath names its memoir, and no event" {

@@ -9,7 +9,8 @@ import ./inscriptions
 import ./memoirs { Hideout }
 import ./pages
 import ./people { King, Person, life_of }
-import ./reviewer { account_in, flat, following, numbers_in }
+import ./printouts { flat, following, numbers_in }
+import ./reviewer { account_in }
 import ./ruin
 import ./tablets { City, Colophon, Place, Report, Source, Tablet, Writing }
 

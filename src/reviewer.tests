@@ -2,19 +2,9 @@
 // sees the historian's findings or calls the code that words them.
 import ./accounts { Account, Outcome, Part, Statement }
 import ./people { Person }
+import ./printouts { flat, following, numbers_in }
 import ./stories { Story }
 import ./tablets { Tablet }
-
-// The text as one long line, without the margin that marks a quotation.
-pub fn flat(text: Str) -> Text { text.words().filter(word => word != "|").join(" ") }
-
-pub fn following(text: Str, marker: Str) -> Str {
-  text.cut_text(marker).1 else panic("expected '{marker}' in '{text}'")
-}
-
-pub fn numbers_in(text: Str) -> List<Int> {
-  text.words().filter_map(word => word.replace(",", "").trim_chars(ascii_set(".:")).to_int())
-}
 
 // What a sentence in plain words says of this story.
 pub fn account_in(text: Str, story: Story, year: Int) -> Account {
@@ -39,14 +29,26 @@ pub fn account_in(text: Str, story: Story, year: Int) -> Account {
 // prints.
 pub fn review(book: Str, survivors: [Tablet]) -> List<Account> {
   text = flat(book)
-  chapters = text.cut_text("--- Conclusion").0.split_text("--- Year ").list()[1..]
-  beliefs = chapters.map(chapter => review_chapter(chapter, survivors))
+  beliefs = chapters_in(book).map(chapter => review_chapter(chapter, survivors))
   told = Set.of(survivors.filter_map(tablet => tablet.account()?.story))
   expect Set.of(beliefs.map(belief => belief.story)) == told and beliefs.size == told.size
   expect beliefs.map(belief => belief.year).is_sorted()
   review_memoirs(text.cut_text("--- Year ").0, survivors)
   review_conclusion(following(text, "--- Conclusion"), beliefs, survivors)
   beliefs
+}
+
+// Each chapter about an event, as one long line.
+pub fn chapters_in(book: Str) -> List<Text> {
+  text = flat(book)
+  text.cut_text("--- Conclusion").0.split_text("--- Year ").list()[1..].map(chapter => "{chapter}")
+}
+
+// The paragraph of the chapter in which she rejects this statement.
+pub fn rejection_in(chapter: Str, statement: Statement) -> Text {
+  chapter.split_text("* I reject ")
+      .first_where(text => { text.starts_with("{label(statement)} on tablet") })
+    else panic("she drops {statement} in silence: {chapter}")
 }
 
 fn review_memoirs(preface: Str, survivors: [Tablet]) {
@@ -149,8 +151,7 @@ fn review_chapter(chapter: Str, survivors: [Tablet]) -> Account {
     for statement in said {
       if statement == belief.says(part) { continue }
       rejected += 1
-      bullet = paragraphs.first_where(text => text.starts_with("{label(statement)} on tablet"))
-        else panic("she drops {statement} in silence: {chapter}")
+      bullet = rejection_in(chapter, statement)
       tellers = sources.filter(tablet => tablet.account()?.says(part) == statement)
       expect numbers_in(following(bullet, " on tablet").cut(':').0) == tellers.map(t => t.number)
       evidence = following(bullet, ": ")
