@@ -5,32 +5,35 @@ import ./pages
 import ./printouts { following }
 import ./reviewer
 
-fn parade() -> Event {
-  Event { ..events.draw(1)[0], copy_for: :tesh, witness: :foreigner(:qarn) }
-}
+// The first two events of game 1. The retreat's copy goes to Tesh, and its witness to Qarn.
+const retreat_event = Event { ..events.draw(1)[0], copy_for: :tesh, witness: :foreigner(:qarn) }
+const hunt_event = events.draw(1)[1]
 
 test "a carving leaves a tablet at home, a copy abroad, and the witness's own version" {
   var court = Court.new()
-  event = parade()
-  boast = event.truth.edited(:reverse)
-  expect court.record(event, boast).map(tablet => tablet.number) == [2, 3]
+  boast = retreat_event.truth.edited(:reverse)
+  expect court.record(retreat_event, boast).map(tablet => tablet.number) == [2, 3]
   expect court.archive.tablets[1..].map(tablet => (tablet.place, tablet.account()?.outcome))
     == [(:palace, :triumph), (:abroad(:tesh), :triumph), (:abroad(:qarn), :failure)]
 }
 
 test "carving nothing doesn't silence the witness" {
   var court = Court.new()
-  expect court.record(parade(), parade().truth.blank()).is_empty()
+  expect court.record(retreat_event, retreat_event.truth.blank()).is_empty()
   expect court.archive.tablets.map(tablet => tablet.place) == [:palace, :abroad(:qarn)]
 }
 
 test "favour follows the king's taste, between nothing and its ceiling" {
   var court = Court.new()
-  event = parade()
-  boast = Account { ..event.truth, outcome: :triumph, count: 1_000_000, has_mishap: false }
-  for (account, favour) in [(boast, 9), (boast, 10), (event.truth, 5), (event.truth, 0)] {
+  boast = Account { ..retreat_event.truth, outcome: :triumph, count: 1_000_000, has_mishap: false }
+  for (account, favour) in [
+    (boast, 9),
+    (boast, 10),
+    (retreat_event.truth, 5),
+    (retreat_event.truth, 0),
+  ] {
     expect not court.has_dismissed_scribe()
-    _ = court.record(event, account)
+    _ = court.record(retreat_event, account)
     expect court.favour == favour
   }
 
@@ -39,7 +42,7 @@ test "favour follows the king's taste, between nothing and its ceiling" {
 
 test "a new king reads a foreign annal only if its envoy has come" {
   var court = Court.new()
-  _ = court.record(parade(), parade().truth.blank())
+  _ = court.record(retreat_event, retreat_event.truth.blank())
   expect court.crown(:korrag, [:tesh, :ilvany]).basis is none and court.favour == 3
   expect court.crown(:korrag, [:qarn]).basis?.pretext == :foe_failure and court.favour == 4
 }
@@ -47,8 +50,8 @@ test "a new king reads a foreign annal only if its envoy has come" {
 // A court in which Belu has ordered a change to tablet 2, whose copy is tablet 3.
 fn court_with_order() -> (Court, Order) {
   var court = Court.new()
-  _ = court.record(parade(), Account { ..parade().truth, has_mishap: false })
-  _ = court.record(events.draw(1)[1], Account { ..events.draw(1)[1].truth, doer: :oum })
+  _ = court.record(retreat_event, Account { ..retreat_event.truth, has_mishap: false })
+  _ = court.record(hunt_event, Account { ..hunt_event.truth, doer: :oum })
   order = court.crown(:belu, []).orders[0]
   (court, order)
 }
@@ -73,9 +76,9 @@ test "a revision changes the palace's tablet, and not its copy" {
 
 test "an obeyed audit cuts the number down to the survey's, and changes nothing else" {
   var court = Court.new()
-  boast = Account { ..parade().truth, doer: :oum, outcome: :triumph, count: 1_000_000 }
-  _ = court.record(parade(), boast)
-  _ = court.record(events.draw(1)[1], Account { ..events.draw(1)[1].truth, doer: :nintu })
+  boast = Account { ..retreat_event.truth, doer: :oum, outcome: :triumph, count: 1_000_000 }
+  _ = court.record(retreat_event, boast)
+  _ = court.record(hunt_event, Account { ..hunt_event.truth, doer: :nintu })
   order = court.crown(:nintu, []).orders[0]
   expect court.revise(order, order.demand.applied_to(boast)) == :obeyed
   expect court.archive.get(2)?.account() == Account { ..boast, count: 60_000 }
@@ -87,24 +90,24 @@ test "not even a forged order reaches a copy" {
   forged = Order { ..order, tablet: court.archive.tablets[2] }
   expect court.revise(
     forged,
-    each(parade().truth, parade().truth.blank()),
+    each(retreat_event.truth, retreat_event.truth.blank()),
   ) fails archive.BeyondReach {}
 }
 
 test "a confession closes the matter, and is out of a later king's reach" {
   var court = Court.new()
-  _ = court.record(parade(), parade().truth.edited(:reverse))
+  _ = court.record(retreat_event, retreat_event.truth.edited(:reverse))
   hearing = court.crown(:belu, [:qarn]).hearing else panic("the annal differs")
-  expect court.answer(hearing, :confess, parade().truth) == :confessed
+  expect court.answer(hearing, :confess, retreat_event.truth) == :confessed
   confession = court.archive.tablets[4]
-  expect confession.account() == parade().truth
+  expect confession.account() == retreat_event.truth
   expect not court.archive.at_court(City.all).has(confession)
   expect court.crown(:korrag, [:qarn]).hearing is none
 }
 
 test "a memoir is refused, at no cost, for the first reason that applies" {
   var court = Court.new()
-  truth = parade().truth
+  truth = retreat_event.truth
   _ = court.keep_memoir(truth, :floor)
   expect court.keep_memoir(truth.blank(), :floor) fails :blank
   expect court.keep_memoir(truth, :floor) fails :already_made
@@ -118,20 +121,20 @@ test "a memoir is refused, at no cost, for the first reason that applies" {
 
 test "a king may base his claim on a smuggled memoir, and never orders one revised" {
   var court = Court.new()
-  memoir = court.keep_memoir(parade().truth, :abroad(:tesh))
+  memoir = court.keep_memoir(retreat_event.truth, :abroad(:tesh))
   coronation = court.crown(:korrag, [:tesh])
   expect coronation.basis?.tablet == memoir and coronation.orders.is_empty()
 }
 
 test "any answer closes the matter of a memoir, and only a denial files an oath" {
   var court = Court.new()
-  _ = court.record(parade(), parade().truth.edited(:reverse))
-  memoir = court.keep_memoir(parade().truth, :abroad(:ilvany))
+  _ = court.record(retreat_event, retreat_event.truth.edited(:reverse))
+  memoir = court.keep_memoir(retreat_event.truth, :abroad(:ilvany))
   expect court.crown(:belu, [:tesh]).hearing is none
   hearing = court.crown(:belu, [:ilvany]).hearing else panic("the memoir differs")
   (answer, price) = each((Answer.deny, 0), (Answer.plead, 3), (Answer.confess, 2))
   favour = court.favour
-  _ = court.answer(hearing, answer, parade().truth)
+  _ = court.answer(hearing, answer, retreat_event.truth)
   expect court.favour == favour - price
   expect (court.archive.get(6)?.writing == :oath(memoir.number)) == (answer == :deny)
   expect court.archive.at_court(City.all).size == 5
@@ -140,12 +143,12 @@ test "any answer closes the matter of a memoir, and only a denial files an oath"
 
 test "a strike recuts the palace's tablets for one price, and reaches no others" {
   var court = Court.new()
-  boast = Account { ..parade().truth, outcome: :triumph, has_mishap: false }
-  _ = court.record(parade(), boast)
-  _ = court.record(events.draw(1)[1], Account { ..events.draw(1)[1].truth, doer: :ashmu })
+  boast = Account { ..retreat_event.truth, outcome: :triumph, has_mishap: false }
+  _ = court.record(retreat_event, boast)
+  _ = court.record(hunt_event, Account { ..hunt_event.truth, doer: :ashmu })
   _ = court.keep_memoir(boast, each(Hideout.floor, Hideout.abroad(:ilvany)))
   hearing = court.crown(:belu, [:qarn]).hearing else panic("the annal differs")
-  _ = court.answer(hearing, :confess, parade().truth)
+  _ = court.answer(hearing, :confess, retreat_event.truth)
   (before, favour) = (court.archive.tablets, court.favour)
   expect court.strike(:ashmu, :belu) == [2, 5] and court.favour == favour - 1
   for index, tablet in court.archive.tablets {
@@ -159,7 +162,7 @@ test "a strike recuts the palace's tablets for one price, and reaches no others"
 
 test "a strike smashes a tablet only if the name was all that it had" {
   var court = Court.new()
-  named = Account { ..parade().truth.blank(), doer: :pim }
+  named = Account { ..retreat_event.truth.blank(), doer: :pim }
   account = each(
     named,
     Account { ..named, outcome: :failure },
@@ -167,7 +170,7 @@ test "a strike smashes a tablet only if the name was all that it had" {
     Account { ..named, has_mishap: true },
   )
 
-  _ = court.record(parade(), account)
+  _ = court.record(retreat_event, account)
   expect court.strike(:pim, :ashmu) == [2]
   expect (court.archive.get(2)?.place == :smashed) == (account == named)
   expect court.strike(:pim, :ashmu) fails :nothing_to_strike
@@ -175,7 +178,7 @@ test "a strike smashes a tablet only if the name was all that it had" {
 
 test "a strike is refused, at no cost, for the first reason that applies" {
   var court = Court.new()
-  _ = court.record(parade(), parade().truth)
+  _ = court.record(retreat_event, retreat_event.truth)
   before = court.archive.tablets
   expect court.strike(:ashmu, :ashmu) fails :reigning_king
   expect court.strike(:belu, :belu) fails :reigning_king

@@ -1,6 +1,6 @@
-import ./samples { hunt, inscribed, memoir, parade, reporting, retreat, survey }
+import ./samples { hunt, inscribed, memoir, parade, qarn_annal, reporting, retreat, survey }
 
-const annal = reporting(4, :abroad(:qarn), :annal, retreat)
+const annal = qarn_annal(4, retreat)
 const absurd = Account { ..parade, count: 60_001 }
 const sent = inscribed(3, parade, :abroad(:tesh))
 

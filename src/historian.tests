@@ -1,14 +1,10 @@
-import ./people { Life }
-import ./samples { hunt, inscribed, memoir, oath, parade, reporting, retreat, survey }
+import ./samples {
+  belu_epitaph, hunt, inscribed, memoir, oath, parade, qarn_annal, reporting, retreat, survey,
+}
 import ./tablets { Colophon }
 
-const annal = reporting(5, :abroad(:qarn), :annal, Account { ..retreat, count: none })
-
-const belu_tomb = Tablet {
-  number: 9,
-  place: :tomb,
-  writing: :epitaph(:belu, Life { born: 96, died: 121 }),
-}
+const annal = qarn_annal(5)
+const belu_tomb = belu_epitaph(9)
 
 fn belief(shelf: [Tablet]) -> Account { study(shelf).findings[0].believed }
 

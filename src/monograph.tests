@@ -1,14 +1,14 @@
-import ./people { Life }
 import ./printouts { flat, following }
 import ./reviewer
-import ./samples { inscribed, memoir, oath, parade, reporting, retreat, survey }
+import ./samples {
+  belu_epitaph, inscribed, memoir, oath, parade, qarn_annal, reporting, retreat, survey,
+}
 import ./tablets { Colophon, Source, Tablet }
 
 fn book(shelf: [Tablet]) -> Text { flat(write(historian.study(shelf))) }
 
 test "a tablet and its copy are refuted together, by a named source" {
-  annal = reporting(4, :abroad(:qarn), :annal, Account { ..retreat, count: none })
-  text = book([inscribed(2, parade), inscribed(3, parade, :abroad(:tesh)), annal])
+  text = book([inscribed(2, parade), inscribed(3, parade, :abroad(:tesh)), qarn_annal(4)])
   expect text.contains("From tablets 2, 3 and 4, I believe this. Ashmu went out")
   expect text.contains(
     "I reject the triumph on tablets 2 and 3: tablet 4 (a foreign annal in Qarn) calls it a failure"
@@ -17,14 +17,13 @@ test "a tablet and its copy are refuted together, by a named source" {
 }
 
 test "a reason is given once, and the source every time" {
-  annal = reporting(4, :abroad(:qarn), :annal, Account { ..retreat, count: none })
-  text = book([inscribed(2, Account { ..parade, doer: :pim }), annal])
+  text = book([inscribed(2, Account { ..parade, doer: :pim }), qarn_annal(4)])
   expect text.count("tablet 4 (a foreign annal in Qarn)") == 2
   expect text.count("foreigners had no king") == 1
 }
 
 test "impossible dates and numbers are cited" {
-  tomb = Tablet { number: 3, place: :tomb, writing: :epitaph(:belu, Life { born: 96, died: 121 }) }
+  tomb = belu_epitaph(3)
   for (year, cited) in [(90, "birth in 96"), (103, "a child of 7"), (130, "death in 121")] {
     text =
       book([survey, inscribed(2, Account { ..parade, doer: :belu, year, count: 70_000 }), tomb])
@@ -40,8 +39,7 @@ expect book([reporting(2, :rubbish_pit, :receipt, retreat)]).contains("I have no
 expect book([inscribed(2, parade)]).contains("never caught the court's scribe")
 
 test "she prints what she believes, and not what her first tablet says" {
-  annal = reporting(4, :abroad(:qarn), :annal, Account { ..retreat, count: none })
-  shelf = [inscribed(2, parade), annal]
+  shelf = [inscribed(2, parade), qarn_annal(4)]
   expect reviewer.review(write(historian.study(shelf)), shelf)
     == [Account { ..retreat, count: 4_000 }]
 }
@@ -106,14 +104,7 @@ test "a reviewer finds no fault in the book, whatever tablets survive" (
     if told.is_denied { shelf.push(oath(tellings.size + index + 3, index + 3)) }
   }
 
-  if has_epitaph {
-    shelf.push(Tablet {
-      number: 2,
-      place: :tomb,
-      writing: :epitaph(:belu, Life { born: 96, died: 121 }),
-    })
-  }
-
+  if has_epitaph { shelf.push(belu_epitaph(2)) }
   history = historian.study(shelf)
   expect reviewer.review(write(history), shelf) == history.findings.map(finding => finding.believed)
 }
@@ -165,7 +156,7 @@ test "her conclusion follows her beliefs, and doesn't blame the scribe for an an
   expect caught.contains("The great figure of the age was Pim")
   expect caught.contains("I catch the court's scribe out on 1 event of 1.")
 
-  annal = reporting(3, :abroad(:qarn), :annal, retreat)
+  annal = qarn_annal(3, retreat)
   believed = book([inscribed(2, Account { ..parade, has_mishap: true }), annal])
   expect believed.contains("I reject the failure") and believed.contains("never caught")
 }

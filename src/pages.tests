@@ -1,6 +1,7 @@
-import ./people { Life }
 import ./printouts { flat, numbers_in }
-import ./samples { inscribed, memoir, oath, parade, reporting, retreat, survey }
+import ./samples {
+  belu_epitaph, inscribed, memoir, oath, parade, qarn_annal, reporting, retreat, survey,
+}
 import ./tablets { Colophon, Source }
 
 fn page(tablet: Tablet) -> Text { flat(tablet_page(tablet)) }
@@ -11,7 +12,7 @@ test "each kind of tablet shows its number, its place and its own account" (acco
   year = account.year
   expect page(inscribed(2, account)) == "Tablet 2, in the palace, an inscription: {carved}"
   expect page(inscribed(3, account, :abroad(:tesh))) == "Tablet 3, in Tesh, a copy: {carved}"
-  expect page(reporting(4, :abroad(:qarn), :annal, account))
+  expect page(qarn_annal(4, account))
     == "Tablet 4, in Qarn, a foreign annal: Year {year}. More news of those idiots in Ummara. {told}"
   expect page(reporting(5, :rubbish_pit, :receipt, account))
     == "Tablet 5, in a rubbish pit, a clerk's receipt: Year {year}. {told} Sandwiches for same: paid."
@@ -33,8 +34,7 @@ test "a recut tablet keeps its first king's formula, and shows who had it recut"
 }
 
 test "the dates and limits that she cites can be read on their tablets" {
-  tomb = Tablet { number: 9, place: :tomb, writing: :epitaph(:belu, Life { born: 96, died: 121 }) }
-  expect page(tomb).ends_with("Here lies Belu, born in 96, dead in 121.")
+  expect page(belu_epitaph(9)).ends_with("Here lies Belu, born in 96, dead in 121.")
   expect numbers_in(page(survey)) == [1, 60_000, 20_000, 90_000, 800, 3_000]
 }
 
