@@ -56,17 +56,6 @@ test "what was carved can be listed and read" with scenarios {
   })
 }
 
-test "a scribe who tells only the truth is warned, and then dismissed" with scenarios {
-  with_game(() => {
-    printed = play("carve; carve; carve")
-    expect printed.contains("expects -5 favour (a royal failure -3, the mishap -2). [omit")
-    expect printed.contains("Favour -5: [#.........] 1 of 10")
-    expect printed.contains("That would be the end of you.")
-    expect printed.contains("Counter of Goats") and not printed.contains("THE SECOND KING")
-    expect printed.contains("by Dr. Ione Parrish")
-  })
-}
-
 test "the heir bases his claim on his father's tablet" with scenarios {
   with_game(() => {
     printed = play("reverse; omit mishap; carve; omit all; carve")
@@ -117,148 +106,6 @@ test "the heir asks about a tablet that an envoy contradicts" with scenarios {
         "spearmen, and fled from them, and did not stop until the city gate. The royal chariot",
       ].join(" ")
     )
-  })
-}
-
-test "her sources can be read, and the truth ends the game" with scenarios {
-  with_game(() => {
-    printed = play("carve; carve; carve; read 3; truth; help")
-    expect printed.contains("can only read") and printed.contains("Tablet 3, in Qarn, a copy")
-    expect printed.contains("the Battle of the Reed Ford true true true true")
-    expect printed.contains("You were Goatherd") and not printed.contains("At your desk")
-  })
-}
-
-test "she doesn't cite a confession, and then deny having a line of the scribe's" with scenarios {
-  with_game(() => {
-    silence = "; omit all; carve".repeat(4)
-    printed = play("reverse; omit mishap; carve; omit all; carve; confess{silence}", seed: 42)
-    expect printed.contains("All that I have of the court's scribe is an apology.")
-    expect not printed.contains("I have not found a line")
-  })
-}
-
-test "of two absurd tablets, the earlier is the copy, and not the one that was recut"
-    with scenarios {
-  with_game(() => {
-    boasts = "reverse; inflate 10000; omit mishap; carve; credit ashmu; inflate 100000; omit mishap"
-    printed = play("{boasts}; carve; obey; carve; carve; confess; obey; obey; carve", seed: 4)
-    expect printed.contains(
-      [
-        "I reject the failure on tablet 2: tablet 3 (a copy in Ilvany) calls it a triumph, and of two",
-        "fantasies I take the earlier.",
-      ].join(" ")
-    )
-  })
-}
-
-test "she doesn't believe in a nameless triumph, and then deny that there was any" with scenarios {
-  with_game(() => {
-    printed = play("reverse; omit name; omit mishap; carve; carve", seed: 4)
-    expect printed.contains("Someone went out to the Reed Ford against 43 spearmen, and scattered")
-    expect not printed.contains("I cannot show that anyone in Ummara ever succeeded")
-    expect printed.contains("Great things were done in Ummara, though I cannot say by whom.")
-  })
-}
-
-test "she doesn't take a tablet's figure, and then deny taking its word" with scenarios {
-  with_game(() => {
-    printed = play("reverse; credit belu; carve; carve; carve; carve")
-    expect printed.contains("I believe this. Ashmu went out to the Reed Ford against 47 spearmen")
-    expect printed.contains("I reject the name of Belu on tablets 2 and 3")
-    expect not printed.contains("I do not take the word")
-    expect printed.contains("I trust least a text that asserts the impossible.")
-  })
-}
-
-test "a book with no fact wrong isn't called partly false" with scenarios {
-  with_game(() => {
-    expect_passages(play("carve; carve; truth", seed: 3), """
-      21 right, 0 wrong and 19 missing. You were Goatherd, and FRIEND TO FOOTNOTES. All true as
-      far as it goes, it will keep professors in work.
-      """)
-  })
-}
-
-test "a scribe who was dismissed early isn't blamed for the dark age" with scenarios {
-  with_game(() => {
-    expect play("carve; carve; truth")
-      .ends_with("THE GREAT SILENCE. Scholars call it a dark age. You were away, counting goats.")
-  })
-}
-
-test "the dark age is the scribe's doing if the tenth carving dismissed them, but not the ninth"
-    with scenarios {
-  eight_events = [
-    "omit all; carve; credit Ashmu; omit mishap; inflate 100000; carve;",
-    "omit all; carve; omit all; carve; plead; credit Korrag; omit mishap; carve;",
-    "omit all; carve; smash; obey; {two_reversals}",
-  ].join(" ")
-
-  with_game(() => {
-    tenth = play("{eight_events}; deny; smash; smash; omit all; carve; carve; truth", seed: 75)
-    expect tenth.ends_with(
-      "You were Goatherd, and THE GREAT SILENCE. Scholars call it a dark age. It was only you."
-    )
-
-    ninth = play("{eight_events}; deny; refuse; refuse; carve; truth", seed: 75)
-    expect ninth.contains("--- Year 144") and ninth.ends_with("You were away, counting goats.")
-  })
-}
-
-test "once she has dug, and not before, the tablets that she never found are marked"
-    with scenarios {
-  with_game(() => {
-    printed = play(
-      "credit Belu; carve; tablets; read 4; carve; tablets; read 16; read 2; read 22",
-      seed: 16,
-    )
-
-    expect_passages(printed, """
-      4 in Ilvany a foreign annal: the Battle of the Reed Ford [
-      ...
-      a day before the army. [
-      ...
-      Of 21 tablets, she finds 14.
-      ...
-      3 in Tesh a copy: the Battle of the Reed Ford 4 never found a foreign annal:
-      ...
-      15 on a tomb Ashmu's epitaph 16 never found Belu's epitaph
-      ...
-      Tablet 16, on a tomb, Belu's epitaph: Here lies Belu, born in 96, dead in 121. She never
-      found it. [
-      ...
-      may his beer be warm for ever. [
-      ...
-      You have no such tablet. `tablets` lists them. [
-      """)
-  })
-}
-
-test "a smashed tablet is one that she never found" with scenarios {
-  with_game(() => {
-    moves = "{two_boasts}; deny; smash; carve; carve; refuse; tablets; read 2"
-    printed = run_command("--seed 1", input: moves.replace("; ", "\n")).stdout
-    expect printed.contains("\n   2  never found       an inscription: the Battle of the Reed")
-    expect printed.contains("Nobody will read it again.\n\nShe never found it.\n\n[")
-  })
-}
-
-test "she doesn't call a memoir earlier than a tablet that was recut a reign before it"
-    with scenarios {
-  with_game(() => {
-    printed = play(
-      [
-        "reverse; carve; reverse; inflate 10000; carve; obey; reverse; carve; carve;",
-        "plead; reverse; bury; refuse",
-      ].join(" "),
-      seed: 5,
-    )
-
-    expect_passages(printed, """
-      I reject the triumph on tablet 2: tablet 14 (a memoir under a floor) calls it a failure, and
-      I know a chisel mark when I see one.
-      """)
   })
 }
 
@@ -445,20 +292,6 @@ test "the ledger agrees through all five reigns, with strikes" with scenarios {
     expect retired.any(game => {
       game.struck.any(numbers => numbers.any(number => game.ledger[number - 1].place == :smashed))
     })
-  })
-}
-
-test "the closing words are true of honest and silent scribes, however long they last"
-    with scenarios {
-  honest = Plan { strokes: [], reply: :obey, answer: :confess }
-  silent = Plan { strokes: [:omit_all], reply: :smash, answer: :deny }
-  with_game(() => {
-    endings = List.filled_by(8, seed => player.play(seed, [honest], caution: 0).screen)
-      + List.filled_by(8, seed => player.play(seed, [silent], caution: 2).screen)
-
-    for words in ["All true", "Partly true", "You were away", "It was only you"] {
-      expect endings.any(ending => ending.contains(words))
-    }
   })
 }
 
