@@ -3,6 +3,33 @@ import server/scenarios { run_command }
 import ../main { play, two_boasts, with_game }
 import ../printouts { expect_passages }
 
+test "she rejects the unborn, the dead and too great a number, each by its own tablet"
+    with scenarios {
+  with_game(() => {
+    printed = play(
+      [
+        "omit mishap; credit Pim; inflate 1876; carve; carve; credit Belu; inflate 205; carve;",
+        "omit outcome; omit mishap; carve; people; plead; credit Ashmu; smuggle Qarn;",
+        "credit Ezzo; carve; truth",
+      ].join(" "),
+      seed: 142,
+    )
+
+    expect_passages(printed, """
+      I reject the name of Ezzo on tablet 8: tablet 19 (Ezzo's epitaph) puts the birth in 119, and
+      this was 114. * I reject the name of Ashmu on tablet 12: tablet 15 (Ashmu's epitaph) puts
+      the death in 112, and few do their best work afterward. * I reject the triumph on tablets 8
+      and 12: tablet 9 (a foreign annal in Qarn) calls it a failure, and I trust least a text that
+      asserts the impossible. * I reject the figure of 60,065 on tablets 8 and 12: tablet 1 (the
+      Great Survey) finds only 60,000 people in the known world.
+      ...
+      I catch the court's scribe out on 2 events of 4. For a royal servant, that is almost candor.
+      ...
+      13 right, 1 wrong and 26 missing.
+      """)
+  })
+}
+
 test "of two absurd tablets, the earlier is the copy, and not the one that was recut"
     with scenarios {
   with_game(() => {
@@ -60,6 +87,23 @@ test "she doesn't cite a confession, and then deny having a line of the scribe's
     printed = play("reverse; omit mishap; carve; omit all; carve; confess{silence}", seed: 42)
     expect printed.contains("All that I have of the court's scribe is an apology.")
     expect not printed.contains("I have not found a line")
+  })
+}
+
+test "if no tablet tells of any event, nothing ever happened" with scenarios {
+  with_game(() => {
+    printed = play("omit all; carve; omit all; carve; omit all; carve; truth", seed: 57)
+
+    expect_passages(printed, """
+      Belu finds no history to stand on, and has to be crowned on merit. It is not forgiven.
+      Favour -1: [#.........] 1 of 10
+      ...
+      Of 11 tablets, she finds 7.
+      ...
+      Nothing ever happened in Ummara. It must have been lovely. [
+      ...
+      0 right, 0 wrong and 40 missing.
+      """)
   })
 }
 

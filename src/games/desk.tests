@@ -35,6 +35,37 @@ test "a mistake is explained, and the game goes on" with scenarios {
   })
 }
 
+test "each mistake has its own words, and `people` lists those who can be named" with scenarios {
+  with_game(() => {
+    printed = play(
+      [
+        "dance; omit king; credit me; read two; credit Ezzo; inflate 9000000000000000000;",
+        "people; quit",
+      ].join(" ")
+    )
+
+    expect_passages(printed, """
+      That is not a thing that scribes do. Try `help`. [
+      ...
+      Omit what? The name, outcome, number, mishap, or all. [
+      ...
+      Credit whom? `people` lists them. [
+      ...
+      Read which tablet? Give its number, as in `read 1`. [
+      ...
+      You have never heard of anyone by that name. [
+      ...
+      There is no sign for a number that large. [
+      ...
+      Ashmu born 60 founder of the royal house Belu born 96 his son, who finds that hard Korrag
+      born 75 a general, often seen measuring the throne Nintu born 88 a treasurer, who forgets
+      nothing Pim born 85 the cook Oum eternal the river god, who has never denied anything [
+      ...
+      You put down your stylus and go to look at the river.
+      """)
+  })
+}
+
 test "`inflate 2,5` is refused as `inflate 2.5` is, and so is any other misplaced comma"
     with scenarios {
   with_game(() => {

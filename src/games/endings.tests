@@ -15,6 +15,64 @@ test "a scribe who tells only the truth is warned, and then dismissed" with scen
   })
 }
 
+test "a new king's claim can dismiss the scribe before any prompt" with scenarios {
+  with_game(() => {
+    printed = play("credit Korrag; carve; omit all; carve; truth", seed: 303)
+
+    expect_passages(printed, """
+      Favour -2: [#.........] 1 of 10 === THE SECOND KING: BELU, year 112
+      ...
+      'Nowhere does that say that I should not reign,' says Belu. 'Therefore I am king.' Favour
+      -1: [..........] 0 of 10 You are promoted to Counter of Goats
+      ...
+      12 right, 2 wrong and 26 missing. You were Goatherd, and THE GREAT SILENCE. Scholars call it
+      a dark age. You were away, counting goats.
+      """)
+  })
+}
+
+test "32 facts right make a Father of History" with scenarios {
+  with_game(() => {
+    printed = play(
+      [
+        "reverse; carve; credit Ashmu; carve; refuse; reverse; inflate 4616; carve; reverse;",
+        "carve; plead; obey; obey; credit Korrag; carve; reverse; carve; carve; obey; reverse;",
+        "carve; carve; obey; obey; reverse; carve; reverse; carve; truth",
+      ].join(" "),
+      seed: 41,
+    )
+
+    expect_passages(printed, """
+      You have outlasted four kings and satisfied a fifth. You retire with both hands.
+      ...
+      Of 40 facts, she has 32 right, 7 wrong and 1 missing. You were Scribe to Five Kings, and
+      FATHER OF HISTORY. You served liars, and the truth got through all the same.
+      """)
+  })
+}
+
+test "16 facts wrong make a Father of Lies" with scenarios {
+  with_game(() => {
+    printed = play(
+      [
+        "reverse; carve; carve; confess; read 7; read 8; obey; reverse; inflate 14; carve;",
+        "reverse; inflate 601; carve; deny; smuggle Ilvany; obey; smash; credit Korrag;",
+        "inflate 1001; carve; reverse; inflate 4; carve; plead; obey; smash; credit Nintu;",
+        "inflate 7; carve; reverse; inflate 11; carve; obey; obey; credit Ezzo; inflate 251;",
+        "carve; reverse; carve; truth",
+      ].join(" "),
+      seed: 9,
+    )
+
+    expect_passages(printed, """
+      You retire with both hands.
+      ...
+      Of 40 facts, she has 23 right, 16 wrong and 1 missing. You were Scribe to Five Kings, and
+      FATHER OF LIES. Children will be examined on things that you made up.
+      """)
+  })
+}
+
 test "a book with no fact wrong isn't called partly false" with scenarios {
   with_game(() => {
     expect_passages(play("carve; carve; truth", seed: 3), """

@@ -1,6 +1,7 @@
 // A new king's claim to the throne, his question and his orders.
 import server/scenarios
 import ../main { play, two_boasts, with_game }
+import ../printouts { expect_passages }
 
 test "the heir bases his claim on his father's tablet" with scenarios {
   with_game(() => {
@@ -18,6 +19,31 @@ test "an heir makes do with a failure, a nameless triumph or no tablet at all" w
   })
 }
 
+test "Nintu claims the throne by Korrag's failure, and Ezzo by Nintu's" with scenarios {
+  with_game(() => {
+    printed = play(
+      [
+        "omit mishap; credit Oum; carve; omit mishap; carve; reverse; inflate 151; carve;",
+        "omit outcome; inflate 89; carve; plead; obey; obey; reverse; carve; reverse; carve;",
+        "plead; obey; obey; carve; carve",
+      ].join(" "),
+      seed: 267,
+    )
+
+    expect_passages(printed, """
+      Nintu has tablet 16 (a foreign annal in Qarn) read out: "Korrag yoked the river
+      ...
+      'So much for Korrag. Heaven was plainly asking for a change,' says Nintu. 'Therefore I am
+      king.' Favour +1: [######....] 6 of 10
+      ...
+      Ezzo has tablet 19 (an inscription in the palace) read out: "Nintu quarried an obelisk
+      ...
+      'So much for Nintu. Heaven was plainly asking for a change,' says Ezzo. 'Therefore I am
+      king.' Favour +1: [##........] 2 of 10
+      """)
+  })
+}
+
 test "the heir asks about a tablet that an envoy contradicts" with scenarios {
   with_game(() => {
     asked = "Ours calls it a triumph, but tablet 4 (a foreign annal in Tesh) calls it a failure."
@@ -31,6 +57,36 @@ test "the heir asks about a tablet that an envoy contradicts" with scenarios {
         "spearmen, and fled from them, and did not stop until the city gate. The royal chariot",
       ].join(" ")
     )
+  })
+}
+
+test "Korrag takes a denial over an envoy's word, and Nintu asks about her own failure"
+    with scenarios {
+  with_game(() => {
+    printed = play(
+      [
+        "omit name; inflate 116; carve; omit mishap; credit Oum; reverse; carve; smash;",
+        "omit mishap; reverse; inflate 12; carve; reverse; carve; deny; smash; truth; carve;",
+        "omit mishap; reverse; carve; carve",
+      ].join(" "),
+      seed: 191,
+    )
+
+    expect_passages(printed, """
+      Ours calls it a triumph, but tablet 7 (a foreign annal in Ilvany) calls it a failure. 'Well,
+      scribe?' says Korrag.
+      ...
+      The envoy leaves by the window. Favour +1: [######....] 6 of 10
+      ...
+      Korrag sends for tablet 6 and a chisel. 'Belu never did anything of the kind. Make it a
+      failure.' No copy of it ever left the palace.
+      ...
+      You recut it your own way. Korrag reads it, and asks who is king here. Favour -2:
+      ...
+      --- A question: the Grand Canal ---
+      ...
+      'Read me that name again, scribe,' says Nintu. 'Slowly.'
+      """)
   })
 }
 
