@@ -76,7 +76,14 @@ pub spec fn differ_on(a: Account, b: Account, part: Part) -> Bool {
 
 pub type Edit = omit(Part) | inflate(Factor) | reverse | credit(Person)
 
-pub type EditError = left_out(Part) | too_large
+pub type EditError = left_out(Part) | too_large | unborn
+
+// The edit as a scribe can make it in the present year. Only someone who has been born by then can
+// be named, though for any event.
+pub fn Account.edited_in(self, present_year: Int, change: Edit) -> Account {
+  if change is :credit(person) and not person.is_born_by(present_year) { fail EditError.unborn }
+  @edited(change)
+}
 
 pub fn Account.edited(self, change: Edit) -> Account {
   claim if succeeds { result.story == @story and result.year == @year }

@@ -24,3 +24,8 @@ test "what's left out can't be edited" {
 }
 
 expect retreat.edited(:inflate(Int.max_value())) fails :too_large
+
+test "a person can be named from the year of birth, even for an earlier event" {
+  expect retreat.edited_in(118, :credit(:ezzo)) fails :unborn
+  expect retreat.edited_in(119, :credit(:ezzo)) == Account { ..retreat, doer: :ezzo }
+}

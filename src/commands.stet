@@ -5,8 +5,8 @@ import ./memoirs { Hideout }
 import ./people { Person }
 import ./tablets { City }
 
-// What can be done to the draft on the desk.
-pub type DeskCommand = change(Edit) | omit_all | truth | undo | carve
+// The ways to change the draft on the desk.
+pub type DeskCommand = change(Edit) | omit_all | truth | undo
 
 // The short answers to an order to revise a tablet.
 pub type Reply = obey | refuse | smash
@@ -16,6 +16,7 @@ pub type Query = tablets | read(Int) | people | help
 
 pub type Command =
   | desk(DeskCommand)
+  | carve
   | hide(Hideout)
   | strike(Person)
   | reply(Reply)
@@ -50,7 +51,7 @@ pub fn parse(line: Str) -> Command {
     ["credit" | "blame", ..] => fail ParseError.bad_person
     ["truth"] => :desk(:truth)
     ["undo"] => :desk(:undo)
-    ["carve"] => :desk(:carve)
+    ["carve"] => :carve
     ["bury"] => :hide(:floor)
     ["smuggle", word] => :hide(:abroad(City.from_name(word) else fail ParseError.bad_city))
     ["smuggle", ..] => fail ParseError.bad_city

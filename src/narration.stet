@@ -62,6 +62,7 @@ pub fn failed_edit(problem: EditError, first_draft: Account) -> Str {
     }
     :left_out(_) => "That part is already left out. `undo` starts again."
     :too_large => "There is no sign for a number that large."
+    :unborn => "You have never heard of anyone by that name."
   }
 }
 

@@ -265,7 +265,7 @@ fn Session.compose(edit self, job: Job) -> Account {
     last Session.show_draft(_, _, shown) returned _
       and last Session.ask returned command
       and match (command, job) {
-        (:desk(:carve), _) => result == shown
+        (:carve, _) => result == shown
         (:reply(:obey), :revision(order)) => result == order.demand.applied_to(shown)
         (:reply(:refuse), :revision(order)) => result == order.account
         (:reply(:smash), :revision(_)) => result.is_blank()
@@ -307,7 +307,7 @@ fn Session.compose(edit self, job: Job) -> Account {
     invariant last Session.show_draft(_, _, shown) returned _ and shown == draft
 
     match (@ask(choices_for(job)), job) {
-      (:desk(:carve), _) => return draft
+      (:carve, _) => return draft
       (:desk(command), _) => draft = @redrafted(job, draft, command) else continue
       (:hide(hideout), _) => if not @keep_memoir(draft, hideout) { continue }
       (:strike(person), :fresh(event)) => if not @strike(person, event.king) { continue }
@@ -377,25 +377,19 @@ fn Session.redrafted(self, job: Job, draft: Account, command: DeskCommand) -> Ac
       :omit_all => next == draft.blank()
       :truth => next.story == draft.story and any event in @events { event.truth == next }
       :undo => next == job.first_draft()
-      :carve => next == draft
     }
   }
 
   claim if command is :change(:credit(person)) { (result is none) == not person.is_born_by(@year) }
 
   match command {
-    :change(:credit(person)) if not person.is_born_by(@year) => {
-      say("You have never heard of anyone by that name.")
-      none
-    }
-    :change(change) => draft.edited(change) catch e {
+    :change(change) => draft.edited_in(@year, change) catch e {
       say(narration.failed_edit(e, job.first_draft()))
       return none
     }
     :omit_all => draft.blank()
     :truth => @truth_of(draft.story)
     :undo => job.first_draft()
-    :carve => draft
   }
 }
 
