@@ -11,6 +11,7 @@ import ./historian { History }
 import ./memoirs { Hideout, Refusal }
 import ./orders { Order, Response }
 import ./people { King, Person, life_of }
+import ./reckoning { Career }
 import ./ruin { Ruin }
 import ./tastes { Remark }
 
@@ -23,7 +24,7 @@ pub type Favour = Int where 0 <= it <= max_favour
 pub type Court {
   pub readonly archive: Archive,
   pub readonly favour: Favour = first_favour,
-  recorded: List<Story> = [],
+  recorded: List<Story> = [],  // the events that reached the desk, even if nothing was carved
   answered_for: List<Story> = [],
   has_memoir_this_reign: Bool = false,
 }
@@ -54,6 +55,13 @@ pub fn Court.new() -> Court {
 
 pub fn Court.has_dismissed_scribe(self) -> Bool { @favour == 0 }
 
+// How the scribe's service ended, once it has.
+pub fn Court.career(self, all_events: [Event]) -> Career {
+  if not @has_dismissed_scribe() { return :retired }
+  has_seen_all = all_events.all(event => @recorded.has(event.truth.story))
+  if has_seen_all { :dismissed_late } else { :dismissed_early }
+}
+
 fn Court.gain_favour(edit self, points: Int) { @favour = (@favour + points).clamp(0, max_favour) }
 
 // What the king would notice in this account.
@@ -66,30 +74,37 @@ pub fn Court.remarks(self, king: King, account: Account) -> List<Remark> {
   tastes.remarks(king, account, @archive.at_court([]))
 }
 
-// Carves the scribe's account of an event, and sends a copy abroad if one is due. Returns the
-// tablets that this made, which are none if the account is blank.
-pub fn Court.record(edit self, event: Event, account: Account) -> List<Tablet> {
-  claim result.is_empty() == account.is_blank()
-  claim every tablet in result { tablet.account() == account and @archive.tablets.has(tablet) }
-  claim every tablet in result { tablet.colophon() == Colophon { cut_under: event.king } }
+// The tablets that an account made, which are none if it was blank, and the favour that it earned.
+pub data Carving { tablets: List<Tablet>, points: Int }
+
+// Carves the scribe's account of an event, and sends a copy abroad if one is due.
+pub fn Court.record(edit self, event: Event, account: Account) -> Carving {
+  claim result.tablets.is_empty() == account.is_blank()
+  claim every tablet in result.tablets {
+    tablet.account() == account and @archive.tablets.has(tablet)
+  }
+
+  claim every tablet in result.tablets { tablet.colophon() == Colophon { cut_under: event.king } }
   claim account.is_blank() or match event.copy_for {
-    some(city) =>
-      result.size == 2 and result[0].place == :palace and result[1].place == :abroad(city)
-    none => result.size == 1 and result[0].place == :palace
+    some(city) => result.tablets.size == 2
+      and result.tablets[0].place == :palace
+      and result.tablets[1].place == :abroad(city)
+    none => result.tablets.size == 1 and result.tablets[0].place == :palace
   }
 
   // The older tablets are as they were, and the only other new one is the witness's.
   spec made = (old @archive).tablets.size
-  claim (old @archive.tablets + result).is_prefix_of(@archive.tablets)
+  claim (old @archive.tablets + result.tablets).is_prefix_of(@archive.tablets)
   claim match event.testimony() {
-    some((place, report)) => @archive.tablets.size == made + result.size + 1
+    some((place, report)) => @archive.tablets.size == made + result.tablets.size + 1
       and @archive.tablets.last() is some(last)
       and last.place == place
       and last.report() == report
-    none => @archive.tablets.size == made + result.size
+    none => @archive.tablets.size == made + result.tablets.size
   }
 
-  @gain_favour(tastes.total(@remarks(event.king, account), event.king))
+  points = tastes.total(@remarks(event.king, account), event.king)
+  @gain_favour(points)
   var carved = List<Tablet>()
   if not account.is_blank() {
     writing = tablets.inscription(account, Colophon { cut_under: event.king })
@@ -97,12 +112,12 @@ pub fn Court.record(edit self, event: Event, account: Account) -> List<Tablet> {
     if event.copy_for is some(city) { carved.push(@archive.add(:abroad(city), writing)) }
   }
 
+  @recorded.push(event.truth.story)
   @file_testimony(event)
-  carved
+  Carving { tablets: carved, points }
 }
 
 fn Court.file_testimony(edit self, event: Event) {
-  @recorded.push(event.truth.story)
   if event.testimony() is some((place, report)) { _ = @archive.add(place, :report(report)) }
 }
 

@@ -12,29 +12,24 @@ const hunt_event = events.draw(1)[1]
 test "a carving leaves a tablet at home, a copy abroad, and the witness's own version" {
   var court = Court.new()
   boast = retreat_event.truth.edited(:reverse)
-  expect court.record(retreat_event, boast).map(tablet => tablet.number) == [2, 3]
+  expect court.record(retreat_event, boast).tablets.map(tablet => tablet.number) == [2, 3]
   expect court.archive.tablets[1..].map(tablet => (tablet.place, tablet.account()?.outcome))
     == [(:palace, :triumph), (:abroad(:tesh), :triumph), (:abroad(:qarn), :failure)]
 }
 
 test "carving nothing doesn't silence the witness" {
   var court = Court.new()
-  expect court.record(retreat_event, retreat_event.truth.blank()).is_empty()
+  expect court.record(retreat_event, retreat_event.truth.blank()).tablets.is_empty()
   expect court.archive.tablets.map(tablet => tablet.place) == [:palace, :abroad(:qarn)]
 }
 
 test "favour follows the king's taste, between nothing and its ceiling" {
   var court = Court.new()
   boast = Account { ..retreat_event.truth, outcome: :triumph, count: 1_000_000, has_mishap: false }
-  for (account, favour) in [
-    (boast, 9),
-    (boast, 10),
-    (retreat_event.truth, 5),
-    (retreat_event.truth, 0),
-  ] {
+  truth = retreat_event.truth
+  for (account, points, favour) in [(boast, 3, 9), (boast, 3, 10), (truth, -5, 5), (truth, -5, 0)] {
     expect not court.has_dismissed_scribe()
-    _ = court.record(retreat_event, account)
-    expect court.favour == favour
+    expect court.record(retreat_event, account).points == points and court.favour == favour
   }
 
   expect court.has_dismissed_scribe()

@@ -14,12 +14,11 @@ import ./orders { Order }
 import ./pages
 import ./people { King, Person }
 import ./prose
-import ./reckoning { Career }
+import ./reckoning
 import ./ruin
 import ./stories { Story }
 import ./strikes
 import ./tablets { Tablet }
-import ./tastes
 
 // The player typed `quit`, or the input ended.
 type Quit {}
@@ -85,12 +84,7 @@ fn Session.run(edit self) {
   Console.print(monograph.write(history))
   @haunt_the_library() catch Quit(_) { return }
   truths = @events.map(event => event.truth)
-  Console.print(reckoning.write(truths, history.findings, @career()))
-}
-
-fn Session.career(self) -> Career {
-  if not @court.has_dismissed_scribe() { return :retired }
-  if @events.any(event => event.truth.year > @year) { :dismissed_early } else { :dismissed_late }
+  Console.print(reckoning.write(truths, history.findings, @court.career(@events)))
 }
 
 // Lets the player check her citations, until they ask for the truth.
@@ -216,10 +210,10 @@ fn Session.record(edit self, event: Event) {
   say("What happened: {inscriptions.plain(truth)}")
   say(narration.risks(event))
   account = @compose(:fresh(event))
-  points = tastes.total(@court.remarks(event.king, account), event.king)
-  say(narration.carving(@court.record(event, account)))
-  say(narration.reception(event.king, points))
-  @show_favour(points)
+  carving = @court.record(event, account)
+  say(narration.carving(carving.tablets))
+  say(narration.reception(event.king, carving.points))
+  @show_favour(carving.points)
 }
 
 fn Session.revise(edit self, order: Order) {
@@ -235,7 +229,7 @@ fn Session.revise(edit self, order: Order) {
   say("{narration.command(order)} {narration.copies_abroad(order, @court.archive.tablets)}")
   revised = @compose(:revision(order))
   response = @court.revise(order, revised) catch _ { panic("orders name only palace tablets") }
-  if not revised.is_blank() and revised != order.account {
+  if response is :obeyed | :defied {
     Console.print("\n{pages.quoted(inscriptions.stately(revised, order.colophon.cut_under))}")
   }
 
