@@ -1,4 +1,4 @@
-// The words for what happens at court. Each function returns one paragraph.
+// The words for what happens at court. Each is one paragraph, title or prompt.
 import ./accounts { Account, EditError }
 import ./court { Favour, max_favour }
 import ./events { Event }
@@ -12,6 +12,25 @@ import ./succession { Basis }
 import ./tablets { City, Tablet }
 import ./tastes { Remark }
 
+pub fn game_number(seed: Int) -> Text { "This is game {seed}. Type `help` at any time." }
+
+pub const farewell = "You put down your stylus and go to look at the river."
+
+// What each prompt offers.
+pub const event_choices =
+  "omit PART, inflate, reverse, credit NAME, undo, carve; bury, smuggle CITY"
+
+pub const question_choices = "deny, plead, confess"
+
+pub const revision_choices =
+  "obey, refuse, smash; or edit it your own way, and carve; bury, smuggle CITY"
+
+pub const library_choices = "read N to check her sources; truth to see how near she came"
+
+pub fn reign_title(king: King) -> Text {
+  "THE {king.ordinal} KING: {king.title().upper_ascii()}, year {king.crowned}"
+}
+
 pub table character(king: King) -> Str {
   :ashmu  => "Ashmu founded the royal house, and likes a number he can't imagine."
   :belu   => "Belu, Ashmu's son, cannot bear to hear of anyone else doing well."
@@ -19,6 +38,10 @@ pub table character(king: King) -> Str {
   :nintu  => "Nintu the treasurer has foreclosed on the throne. She checks every figure."
   :ezzo   => "Ezzo, Belu's lost son, is back with an army of priests. He loves a miracle."
 }
+
+pub fn event_title(truth: Account) -> Text { "Year {truth.year}: {truth.story.title()}" }
+
+pub fn what_happened(truth: Account) -> Text { "What happened: {inscriptions.plain(truth)}" }
 
 // What the scribe should know before carving: who else saw it, and where a copy will go.
 pub fn risks(event: Event) -> Text {
@@ -103,6 +126,7 @@ pub table reception(king: King, points: Int) -> Str {
 }
 
 pub const not_now = "This is not the moment for that."
+pub const no_such_tablet = "You have no such tablet. `tablets` lists them."
 
 pub const dismissal =
   "You are promoted to Counter of Goats in the far hills. Nothing more is carved in Ummara."
@@ -133,6 +157,8 @@ pub fn proclamation(king: King, basis: Basis) -> Text {
 pub fn proclamation_without_tablets(king: King) -> Text {
   "{king.title()} finds no history to stand on, and has to be crowned on merit. It is not forgiven."
 }
+
+pub fn question_title(hearing: Hearing) -> Text { "A question: {hearing.account.story.title()}" }
 
 pub fn question(hearing: Hearing) -> Text {
   king = hearing.king.title()
@@ -195,6 +221,8 @@ table envoy_fate(king: King) -> Str {
   :ezzo           => "The envoy is prayed for, at close range."
 }
 
+pub fn revision_title(order: Order) -> Text { "A revision: {order.account.story.title()}" }
+
 pub fn command(order: Order) -> Text {
   king = order.king
   words = match order.demand {
@@ -250,3 +278,5 @@ pub fn excavation(lost_city: City, found: Int, made: Int) -> Text {
     "finds {found}.",
   ].join(" ")
 }
+
+pub const can_only_read = "You have been dead for some time, and can only read."

@@ -44,9 +44,9 @@ pub fn play(seed: Int) {
   claim before Session.run(session) { session.never_found.is_empty() }
 
   Console.print(pages.opening)
-  Console.print("\nThis is game {seed}. Type `help` at any time.")
+  say(narration.game_number(seed))
   var session = Session { input: io.stdin(), seed, events: events.draw(seed), court: Court.new() }
-  session.run() catch Quit(_) { say("You put down your stylus and go to look at the river.") }
+  session.run() catch Quit(_) { say(narration.farewell) }
 }
 
 fn say(paragraph: Str) { Console.print("\n{prose.wrapped(paragraph)}") }
@@ -89,9 +89,7 @@ fn Session.run(edit self) {
 
 // Lets the player check her citations, until they ask for the truth.
 fn Session.haunt_the_library(edit self) {
-  while @ask("read N to check her sources; truth to see how near she came") != :desk(:truth) {
-    say("You have been dead for some time, and can only read.")
-  }
+  while @ask(narration.library_choices) != :desk(:truth) { say(narration.can_only_read) }
 }
 
 fn Session.serve(edit self) {
@@ -107,7 +105,7 @@ fn Session.reign(edit self, king: King) {
   claim if succeeds and king != :ashmu { Session.crown(_, king) called }
 
   @year = king.crowned
-  Console.print(pages.banner("THE {king.ordinal} KING: {king.title().upper_ascii()}, year {@year}"))
+  Console.print(pages.banner(narration.reign_title(king)))
   say(narration.character(king))
   if king != :ashmu { @crown(king) }
   for event in @events.filter(event => event.king == king) { @record(event) }
@@ -165,10 +163,9 @@ fn Session.stand_trial(edit self, hearing: Hearing) {
 
   claim if succeeds { Court.answer called }
 
-  story = hearing.account.story
-  Console.print(pages.heading("A question: {story.title()}"))
+  Console.print(pages.heading(narration.question_title(hearing)))
   answer = @choose_answer(hearing)
-  ruling = @court.answer(hearing, answer, @truth_of(story))
+  ruling = @court.answer(hearing, answer, @truth_of(hearing.account.story))
   say(narration.ruling_text(hearing, ruling))
   @show_favour(ruling.points)
 }
@@ -176,7 +173,7 @@ fn Session.stand_trial(edit self, hearing: Hearing) {
 fn Session.choose_answer(edit self, hearing: Hearing) -> Answer {
   show_question(hearing)
   loop {
-    match @ask("deny, plead, confess") {
+    match @ask(narration.question_choices) {
       :answer(answer) => return answer
       :look => show_question(hearing)
       else => say(narration.not_now)
@@ -205,9 +202,9 @@ fn Session.record(edit self, event: Event) {
 
   truth = event.truth
   @year = truth.year
-  Console.print(pages.heading("Year {truth.year}: {truth.story.title()}"))
+  Console.print(pages.heading(narration.event_title(truth)))
   say(events.recollection(truth.story))
-  say("What happened: {inscriptions.plain(truth)}")
+  say(narration.what_happened(truth))
   say(narration.risks(event))
   account = @compose(:fresh(event))
   carving = @court.record(event, account)
@@ -225,7 +222,7 @@ fn Session.revise(edit self, order: Order) {
     given == order and last Session.compose returned chosen and revised == chosen
   }
 
-  Console.print(pages.heading("A revision: {order.account.story.title()}"))
+  Console.print(pages.heading(narration.revision_title(order)))
   say("{narration.command(order)} {narration.copies_abroad(order, @court.archive.tablets)}")
   revised = @compose(:revision(order))
   response = @court.revise(order, revised) catch _ { panic("orders name only palace tablets") }
@@ -248,8 +245,8 @@ fn Job.first_draft(self) -> Account {
 }
 
 table choices_for(job: Job) -> Str {
-  :fresh(_)    => "omit PART, inflate, reverse, credit NAME, undo, carve; bury, smuggle CITY"
-  :revision(_) => "obey, refuse, smash; or edit it your own way, and carve; bury, smuggle CITY"
+  :fresh(_)    => narration.event_choices
+  :revision(_) => narration.revision_choices
 }
 
 // Lets the player work on a draft, and returns it once it's to be carved.
@@ -419,7 +416,7 @@ fn Session.page(self, query: Query) -> Text {
     :tablets => pages.catalogue(@court.archive.tablets, @never_found)
     :read(number) => {
       @court.archive.get(number).map(tablet => pages.reading(tablet, @never_found))
-        else "You have no such tablet. `tablets` lists them."
+        else narration.no_such_tablet
     }
     :people => pages.people_in(@year)
     :help => pages.help
