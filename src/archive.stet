@@ -1,7 +1,8 @@
 // Every tablet in the world. This is the only module that can change one.
+import ./accounts { Account }
 import ./people { King, Person }
 import ./strikes { shows_strike }
-import ./tablets { City, Place, Tablet, Writing }
+import ./tablets { City, Colophon, Place, Tablet, Writing }
 
 pub type Archive { pub readonly tablets: List<Tablet> = [] }
   claim every index, tablet in @tablets { tablet.number == index + 1 }
@@ -62,28 +63,27 @@ pub fn Archive.add(edit self, place: Place, writing: Writing) -> Tablet {
   tablet
 }
 
-// The tablet isn't in the palace.
+// The tablet isn't an inscription in the palace.
 pub type BeyondReach {}
 
-pub fn Archive.recut(edit self, number: Int, writing: Writing) {
-  claim succeeds == ((old self).get(number)?.place == :palace)
-  claim if succeeds { @get(number) == Tablet { number, place: :palace, writing } }
+// A blank account smashes the tablet.
+pub fn Archive.recut(edit self, number: Int, account: Account, king: King) {
+  spec before = (old self).get(number)
+  claim succeeds == (before?.place == :palace and before?.colophon() is not none)
+  claim if succeeds and before is some(was) and was.colophon() is some(colophon) {
+    marked = Colophon { cut_under: colophon.cut_under, recut_under: king }
+    if account.is_blank() {
+      @get(number) == Tablet { ..was, place: :smashed }
+    } else {
+      @get(number) == Tablet { ..was, writing: tablets.inscription(account, marked) }
+    }
+  }
+
   claim changes_only(number, old @tablets, @tablets)
   claim if fails { @tablets == old @tablets }
 
-  index = @index_in_palace(number)
-  @tablets[index].writing = writing
-}
-
-pub fn Archive.smash(edit self, number: Int) {
-  claim succeeds == ((old self).get(number)?.place == :palace)
-  claim if succeeds { @get(number)?.place == :smashed }
-  claim @get(number)?.writing == (old self).get(number)?.writing
-  claim changes_only(number, old @tablets, @tablets)
-  claim if fails { @tablets == old @tablets }
-
-  index = @index_in_palace(number)
-  @tablets[index].place = :smashed
+  tablet = @get(number)?.recut(account, king) else fail BeyondReach {}
+  @tablets[number - 1] = tablet
 }
 
 pub fn Archive.strike(edit self, person: Person, king: King) {
@@ -91,9 +91,4 @@ pub fn Archive.strike(edit self, person: Person, king: King) {
   claim every index, tablet in old @tablets { shows_strike(tablet, @tablets[index], person, king) }
 
   for edit tablet in @tablets { tablet = strikes.struck(tablet, person, king) else continue }
-}
-
-fn Archive.index_in_palace(self, number: Int) -> Int {
-  if @get(number)?.place != :palace { fail BeyondReach {} }
-  number - 1
 }

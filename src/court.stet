@@ -283,15 +283,8 @@ pub fn Court.revise(edit self, order: Order, revised: Account) -> Response {
     @archive.get(order.tablet.number) is some(now) and shows_revision(now, order, revised)
   }
 
-  number = order.tablet.number
-  if revised.is_blank() {
-    @archive.smash(number)
-  } else if revised != order.account {
-    colophon = Colophon { ..order.colophon, recut_under: order.king }
-    @archive.recut(number, tablets.inscription(revised, colophon))
-  }
-
   response = order.response_to(revised)
+  if response != :refused { @archive.recut(order.tablet.number, revised, order.king) }
   @gain_favour(response.points)
   response
 }

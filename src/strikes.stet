@@ -17,11 +17,8 @@ pub fn struck(tablet: Tablet, person: Person, king: King) -> Tablet? {
   claim (result is not none) == is_target(tablet, person)
 
   account = try tablet.account()
-  if tablet.place != :palace or account.doer != person { return none }
-  colophon = Colophon { ..try tablet.colophon(), recut_under: king }
-  nameless = Account { ..account, doer: none }
-  if nameless.is_blank() { return Tablet { ..tablet, place: :smashed } }
-  Tablet { ..tablet, writing: tablets.inscription(nameless, colophon) }
+  if account.doer != person { return none }
+  tablet.recut(Account { ..account, doer: none }, king)
 }
 
 // It's an inscription in the palace that names this person. Copies and memoirs never change.

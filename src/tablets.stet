@@ -47,6 +47,15 @@ pub fn Tablet.colophon(self) -> Colophon? {
 
 pub fn Tablet.is_memoir(self) -> Bool { @report()?.source == :memoir }
 
+// The tablet once this king has had it recut to give this account. A blank one smashes it. None
+// unless it's an inscription in the palace, since the chisel reaches nothing else.
+pub fn Tablet.recut(self, account: Account, king: King) -> Tablet? {
+  if @place != :palace { return none }
+  colophon = Colophon { ..try @colophon(), recut_under: king }
+  if account.is_blank() { return Tablet { ..self, place: :smashed } }
+  Tablet { ..self, writing: inscription(account, colophon) }
+}
+
 pub fn inscription(account: Account, colophon: Colophon) -> Writing {
   :report(Report { account, source: :inscription(colophon) })
 }
