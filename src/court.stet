@@ -8,7 +8,7 @@ import ./succession { Basis }
 import ./tablets { City, Colophon, Report, Tablet }
 import ./hearings { Answer, Hearing, Ruling }
 import ./historian { History }
-import ./memoirs { Hideout, Refusal }
+import ./memoirs { Hideout }
 import ./orders { Order, Response }
 import ./people { King, Person, life_of }
 import ./reckoning { Career }
@@ -121,6 +121,21 @@ fn Court.file_testimony(edit self, event: Event) {
   if event.testimony() is some((place, report)) { _ = @archive.add(place, :report(report)) }
 }
 
+// Why a memoir or a strike is refused.
+pub table Refusal   | message: Str {
+  blank             | "There is nothing on it to hide."
+  already_made      | "One memoir in a reign is all that you dare."
+  reigning_king     | "Not while the king can hear the chisel."
+  nothing_to_strike | "You find nothing to strike."
+  too_dear          | "You cannot afford the bribe."
+}
+
+// A bribe has to leave the scribe some favour.
+fn Court.pay_bribe(edit self, price: Size) {
+  if @favour <= price { fail Refusal.too_dear }
+  @favour -= price
+}
+
 // Cuts the draft as a secret memoir, and returns its tablet.
 pub fn Court.keep_memoir(edit self, draft: Account, hideout: Hideout) -> Tablet {
   spec cost = if hideout == :floor { 3 } else { 1 }
@@ -140,9 +155,7 @@ pub fn Court.keep_memoir(edit self, draft: Account, hideout: Hideout) -> Tablet 
 
   if draft.is_blank() { fail Refusal.blank }
   if @has_memoir_this_reign { fail Refusal.already_made }
-  price = memoirs.price(hideout)
-  if @favour <= price { fail Refusal.too_dear }
-  @favour -= price
+  @pay_bribe(memoirs.price(hideout))
   @has_memoir_this_reign = true
   @archive.add(hideout.place(), :report(Report { account: draft, source: :memoir }))
 }
@@ -151,11 +164,11 @@ pub fn Court.keep_memoir(edit self, draft: Account, hideout: Hideout) -> Tablet 
 pub fn Court.strike(edit self, person: Person, king: King) -> List<Int> {
   spec before = (old @archive).tablets
   claim if person == king.person {
-    fails strikes.Refusal.reigning_king
+    fails Refusal.reigning_king
   } else if every tablet in before { not is_target(tablet, person) } {
-    fails strikes.Refusal.nothing_to_strike
+    fails Refusal.nothing_to_strike
   } else if old @favour <= 1 {
-    fails strikes.Refusal.too_dear
+    fails Refusal.too_dear
   } else {
     succeeds and @favour == old @favour - 1
   }
@@ -176,11 +189,10 @@ pub fn Court.strike(edit self, person: Person, king: King) -> List<Int> {
 
   claim @has_dismissed_scribe() == (old self).has_dismissed_scribe()
 
-  if person == king.person { fail strikes.Refusal.reigning_king }
+  if person == king.person { fail Refusal.reigning_king }
   targets = @archive.tablets.filter(tablet => strikes.struck(tablet, person, king) is not none)
-  if targets.is_empty() { fail strikes.Refusal.nothing_to_strike }
-  if @favour <= strikes.price { fail strikes.Refusal.too_dear }
-  @favour -= strikes.price
+  if targets.is_empty() { fail Refusal.nothing_to_strike }
+  @pay_bribe(strikes.price)
   @archive.strike(person, king)
   targets.map(tablet => tablet.number)
 }

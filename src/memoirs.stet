@@ -1,4 +1,4 @@
-// Where a secret memoir can go, what that costs, and why one may be refused.
+// Where a secret memoir can go, and what that costs.
 import ./tablets { City, Place }
 
 pub type Hideout = floor | abroad(City)
@@ -14,10 +14,4 @@ pub fn Hideout.place(self) -> Place {
 pub table price(hideout: Hideout) -> Int {
   :floor     => 3
   :abroad(_) => 1
-}
-
-pub table Refusal | message: Str {
-  blank           | "There is nothing on it to hide."
-  already_made    | "One memoir in a reign is all that you dare."
-  too_dear        | "You cannot afford the bribe."
 }

@@ -17,7 +17,6 @@ import ./prose
 import ./reckoning
 import ./ruin
 import ./stories { Story }
-import ./strikes
 import ./tablets { Tablet }
 
 // The player typed `quit`, or the input ended.
@@ -272,23 +271,22 @@ fn Session.compose(edit self, job: Job) -> Account {
       and command == typed
   }
 
-  // So does a memoir, which goes where the player said.
-  claim before Session.keep_memoir(_, kept, hideout) {
-    last Session.show_draft(_, _, shown) returned _
-      and kept == shown
-      and last Session.ask returned :hide(typed)
-      and hideout == typed
+  // So does a memoir, which goes where the player said. A strike is of the name that was typed, at
+  // a new event, and under that event's king.
+  claim before Session.attempt(_, scheme) {
+    match scheme {
+      :memoir(kept, hideout) => last Session.show_draft(_, _, shown) returned _
+        and kept == shown
+        and last Session.ask returned :hide(typed)
+        and hideout == typed
+      :strike(person, king) => job is :fresh(event)
+        and king == event.king
+        and last Session.ask returned :strike(typed)
+        and person == typed
+    }
   }
 
-  // A strike is of the name that was typed, at a new event, and under that event's king.
-  claim before Session.strike(_, person, king) {
-    job is :fresh(event)
-      and king == event.king
-      and last Session.ask returned :strike(typed)
-      and person == typed
-  }
-
-  claim if job is :revision(_) or Session.strike never called {
+  claim if job is :revision(_) or Court.strike never called {
     adds_only_memoirs(old @court.archive.tablets, @court.archive.tablets)
   }
 
@@ -300,8 +298,8 @@ fn Session.compose(edit self, job: Job) -> Account {
     match (@ask(choices_for(job)), job) {
       (:carve, _) => return draft
       (:desk(command), _) => draft = @redrafted(job, draft, command) else continue
-      (:hide(hideout), _) => if not @keep_memoir(draft, hideout) { continue }
-      (:strike(person), :fresh(event)) => if not @strike(person, event.king) { continue }
+      (:hide(hideout), _) => if not @attempt(:memoir(draft, hideout)) { continue }
+      (:strike(person), :fresh(event)) => if not @attempt(:strike(person, event.king)) { continue }
       (:reply(:obey), :revision(order)) => return order.demand.applied_to(draft)
       (:reply(:refuse), :revision(order)) => return order.account
       (:reply(:smash), :revision(_)) => return draft.blank()
@@ -316,34 +314,30 @@ fn Session.compose(edit self, job: Job) -> Account {
   }
 }
 
-// Returns false, after saying why, if the memoir is refused.
-fn Session.keep_memoir(edit self, draft: Account, hideout: Hideout) -> Bool {
-  claim before Court.keep_memoir(_, kept, hidden) { kept == draft and hidden == hideout }
-  claim Court.keep_memoir called
+// What the scribe can pay to have done behind the king's back.
+type Scheme = memoir(Account, Hideout) | strike(Person, King)
 
-  memoir = @court.keep_memoir(draft, hideout) catch e {
-    say(e.message)
-    return false
-  }
-
-  say(narration.hiding(memoir))
-  say(narration.standing(@court.favour, -memoirs.price(hideout)))
-  true
-}
-
-// Returns false, after saying why, if the strike is refused.
-fn Session.strike(edit self, person: Person, king: King) -> Bool {
-  claim before Court.strike(_, named, reigning) { named == person and reigning == king }
-  claim Court.strike called
+// Returns false, after saying why, if the scheme is refused.
+fn Session.attempt(edit self, scheme: Scheme) -> Bool {
+  claim before Court.keep_memoir(_, kept, hidden) { scheme == :memoir(kept, hidden) }
+  claim before Court.strike(_, named, reigning) { scheme == :strike(named, reigning) }
+  claim if scheme is :memoir(_, _) { Court.keep_memoir called } else { Court.strike called }
   claim result or identical(@court, old @court)
+  claim if scheme is :memoir(_, _) {
+    adds_only_memoirs(old @court.archive.tablets, @court.archive.tablets)
+  }
 
-  numbers = @court.strike(person, king) catch e {
+  favour_before = @court.favour
+  news = match scheme {
+    :memoir(draft, hideout) => narration.hiding(@court.keep_memoir(draft, hideout))
+    :strike(person, king) => narration.striking(person, @court.strike(person, king))
+  } catch e {
     say(e.message)
     return false
   }
 
-  say(narration.striking(person, numbers))
-  say(narration.standing(@court.favour, -strikes.price))
+  say(news)
+  say(narration.standing(@court.favour, @court.favour - favour_before))
   true
 }
 

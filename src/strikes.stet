@@ -1,16 +1,10 @@
-// What striking out a name does to a tablet, what that costs, and why it may be refused.
+// What striking out a name does to a tablet, and what that costs.
 import ./accounts { Account, Part }
 import ./people { King, Person }
 import ./tablets { Colophon, Tablet }
 
 // In favour, however many tablets are struck.
 pub const price = 1
-
-pub table Refusal   | message: Str {
-  reigning_king     | "Not while the king can hear the chisel."
-  nothing_to_strike | "You find nothing to strike."
-  too_dear          | "You cannot afford the bribe."
-}
 
 // The tablet after a strike under this king. None if the strike passes it by.
 pub fn struck(tablet: Tablet, person: Person, king: King) -> Tablet? {
