@@ -4,7 +4,6 @@ import ./people { King }
 import ./stories { Story }
 import ./succession
 import ./tablets { Colophon, Tablet, exceeds_survey }
-import ./tastes
 
 // From the gravest down.
 pub type Offence = differs_from_memoir | differs_from_copy | slur | miscount | differs_from_annal
@@ -146,7 +145,8 @@ fn examine(king: King, tablet: Tablet, shelf: [Tablet]) -> Hearing? {
   discrepancy = find_memoir(account, shelf) else find_discrepancy(account, shelf)
   offence: Offence = if discrepancy?.tablet.is_memoir() == true {
     :differs_from_memoir
-  } else if discrepancy?.tablet.colophon() is not none {
+  } else if discrepancy?.tablet.is_inscription() == true {
+    // The palace has only one inscription of each event, so any other is its copy.
     :differs_from_copy
   } else if account.tells(king.person, :failure) {
     :slur
@@ -158,7 +158,7 @@ fn examine(king: King, tablet: Tablet, shelf: [Tablet]) -> Hearing? {
     return none
   }
 
-  has_absurd_number = tastes.remarks(king, account, shelf).has(:absurd)
+  has_absurd_number = tablets.has_impossible_number(account, shelf)
   colophon = try tablet.colophon()
   Hearing { king, tablet, account, colophon, has_absurd_number, offence, discrepancy }
 }
@@ -225,7 +225,7 @@ pub fn Hearing.cited_memoir(self) -> Tablet? {
 
 // The king goes by the tablet alone, since he can't know who is telling the truth.
 pub fn Hearing.ruling_on(self, answer: Answer) -> Ruling {
-  is_recut = @colophon.recut_under is not none
+  is_recut = @colophon.is_recut()
   looks_sound = not is_recut and not @has_absurd_number
   match answer {
     :deny if @offence == :differs_from_memoir => :forsworn

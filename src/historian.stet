@@ -171,7 +171,7 @@ fn trust_in(shelf: [Tablet], report: Report) -> Trust {
   }
 
   match report.source {
-    :inscription(colophon) if colophon.recut_under is not none => :recut
+    :inscription(colophon) if colophon.is_recut() => :recut
     :inscription(_) => if report.account.has_mishap { :candid } else { :official }
     :annal => :foreign
     :memoir => if find_doubts(shelf).is_empty() { :trusted_memoir } else { :doubted_memoir }
@@ -181,7 +181,7 @@ fn trust_in(shelf: [Tablet], report: Report) -> Trust {
 
 // The higher, the better. Of two that she trusts alike, one that wasn't recut has the earlier
 // words.
-fn Witness.rank(self) -> (Int, Bool) { (Int(@trust), @tablet.colophon()?.recut_under is none) }
+fn Witness.rank(self) -> (Int, Bool) { (Int(@trust), not @tablet.is_recut()) }
 
 // The best witness that says something possible about this part. The first wins a tie.
 fn best_witness(shelf: [Tablet], witnesses: [Witness], part: Part) -> Witness? {

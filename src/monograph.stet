@@ -87,7 +87,7 @@ fn refutation(alike: [Rejection], edit reasons_given: List<Text>) -> Text {
       // Two impossible tablets tie, and she can't tell whether a memoir came before a recutting.
       wins_by_chisel_marks = trust == :discredited
         and strongest.objection.source.is_memoir()
-        and alike.any(rejection => rejection.witness.tablet.colophon()?.recut_under is not none)
+        and alike.any(rejection => rejection.witness.tablet.is_recut())
       rejected_as: Trust = if wins_by_chisel_marks { :recut } else { strongest.witness.trust }
       reason: Text = preference(rejected_as, trust)
       because = if reasons_given.has(reason) { "" } else { ", and {reason}" }
@@ -158,7 +158,7 @@ fn best_known_for(believed: [Account], outcome: Outcome) -> Person? {
     .max_by(person => believed.count(account => account.tells(person, outcome)))
 }
 
-fn is_scribes_work(tablet: Tablet) -> Bool { tablet.colophon() is not none or tablet.is_memoir() }
+fn is_scribes_work(tablet: Tablet) -> Bool { tablet.is_inscription() or tablet.is_memoir() }
 
 fn on_scribe(findings: [Finding], doubts: [Doubt]) -> Text {
   inscribed = findings.count(finding => {

@@ -238,8 +238,8 @@ pub fn command(order: Order) -> Text {
 
 pub fn copies_abroad(order: Order, held: [Tablet]) -> Text {
   for tablet in held {
-    is_copy = tablet.colophon() is not none and tablet.account()?.story == order.account.story
-    if is_copy and tablet.place is :abroad(city) {
+    if tablet.account()?.story != order.account.story { continue }
+    if tablet.is_copy() and tablet.place is :abroad(city) {
       return "Its copy in {city.title}, tablet {tablet.number}, is beyond any chisel."
     }
   }

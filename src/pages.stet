@@ -131,8 +131,8 @@ pub fn kind(tablet: Tablet) -> Text {
     :epitaph(person, _) => "{person.title}'s epitaph"
     :oath(_) => "an oath"
     :report(report) => match report.source {
-      :inscription(_) if tablet.place is :abroad(_) => "a copy"
-      :inscription(colophon) if colophon.recut_under is not none => "a recut inscription"
+      :inscription(_) if tablet.is_copy() => "a copy"
+      :inscription(_) if tablet.is_recut() => "a recut inscription"
       :inscription(_) => "an inscription"
       :annal => "a foreign annal"
       :receipt => "a clerk's receipt"

@@ -81,5 +81,5 @@ fn pretext_in(king: King, account: Account, shelf: [Tablet]) -> Pretext {
 
 // Only some kings mind a number that's more than the survey allows.
 pub fn objects_to_number(king: King, account: Account, shelf: [Tablet]) -> Bool {
-  Remark.absurd.points(king) < 0 and tastes.remarks(king, account, shelf).has(:absurd)
+  Remark.absurd.points(king) < 0 and tablets.has_impossible_number(account, shelf)
 }

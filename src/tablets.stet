@@ -14,6 +14,8 @@ pub type Place = palace | abroad(City) | temple | floor | rubbish_pit | tomb | s
 // Anyone can see under which king an inscription was cut, and under which it was last recut.
 pub data Colophon { cut_under: King, recut_under: King? = none }
 
+pub fn Colophon.is_recut(self) -> Bool { @recut_under is not none }
+
 pub type Source = inscription(Colophon) | annal | receipt | confession | memoir
 pub data Report { account: Account, source: Source }
 
@@ -45,6 +47,13 @@ pub fn Tablet.colophon(self) -> Colophon? {
   if @report()?.source is some(:inscription(colophon)) { colophon } else { none }
 }
 
+// In the palace, in pieces or copied abroad.
+pub fn Tablet.is_inscription(self) -> Bool { @colophon() is not none }
+
+pub fn Tablet.is_copy(self) -> Bool { @is_inscription() and @place is :abroad(_) }
+
+pub fn Tablet.is_recut(self) -> Bool { @colophon() is some(colophon) and colophon.is_recut() }
+
 pub fn Tablet.is_memoir(self) -> Bool { @report()?.source == :memoir }
 
 // The tablet once this king has had it recut to give this account. A blank one smashes it. None
@@ -75,6 +84,15 @@ pub fn survey_limit(shelf: [Tablet], measure: Measure) -> Int? {
   }
 
   none
+}
+
+// False if there's no survey on the shelf to show it.
+pub fn has_impossible_number(account: Account, shelf: [Tablet]) -> Bool {
+  claim result == exceeds_survey(account, shelf)
+
+  count = account.count else return false
+  limit = survey_limit(shelf, account.story.wording().measure) else return false
+  count > limit
 }
 
 pub spec fn exceeds_survey(account: Account, shelf: [Tablet]) -> Bool {
