@@ -48,6 +48,102 @@ pub fn convene(king: King, shelf: [Tablet], closed: [Story]) -> Hearing? {
   gravest
 }
 
+fn examine(king: King, tablet: Tablet, shelf: [Tablet]) -> Hearing? {
+  claim if result is some(hearing) {
+    hearing.king == king and hearing.tablet == tablet and tablet.account() == hearing.account
+  } else {
+    not is_contradicted(tablet, shelf)
+  }
+
+  claim if result is some(hearing) and shelf.has(tablet) { rests_on(hearing, shelf) }
+  claim if result is some(hearing) { cites_the_first_memoir(hearing, shelf) }
+  claim if is_belied(tablet, shelf) { result?.offence == :differs_from_memoir }
+
+  if tablet.place != :palace { return none }
+  account = try tablet.account()
+  discrepancy = find_discrepancy(account, shelf)
+  offence: Offence = if discrepancy?.tablet.is_memoir() == true {
+    :differs_from_memoir
+  } else if discrepancy?.tablet.is_inscription() == true {
+    // The palace has only one inscription of each event, so any other is its copy.
+    :differs_from_copy
+  } else if account.tells(king.person, :failure) {
+    :slur
+  } else if succession.objects_to_number(king, account, shelf) {
+    :miscount
+  } else if discrepancy is not none {
+    :differs_from_annal
+  } else {
+    return none
+  }
+
+  has_absurd_number = tablets.has_impossible_number(account, shelf)
+  colophon = try tablet.colophon()
+  Hearing { king, tablet, account, colophon, has_absurd_number, offence, discrepancy }
+}
+
+// The tablet to cite, of those that tell the story differently: a memoir before any other, and then
+// the lowest-numbered. A copy is numbered before the annal of the same event, so it comes first.
+fn find_discrepancy(account: Account, shelf: [Tablet]) -> Discrepancy? {
+  claim if result is some(other) {
+    is_real(other, account, shelf)
+  } else {
+    is_undisputed(account, shelf)
+  }
+
+  claim every tablet in shelf {
+    if belies(tablet, account) {
+      result is some(other) and other.tablet.is_memoir() and other.tablet.number <= tablet.number
+    }
+  }
+
+  shelf
+    .filter_map(tablet => discrepancy_with(account, tablet))
+    .min_by(other => (not other.tablet.is_memoir(), other.tablet.number))
+}
+
+fn discrepancy_with(account: Account, tablet: Tablet) -> Discrepancy? {
+  other = try tablet.account()
+  Discrepancy { tablet, account: other, part: try account.conflict_with(other) }
+}
+
+pub type Answer = deny | plead | confess
+
+pub table Ruling | points: Int {
+  vindicated     | 1
+  excused        | 0
+  forsworn       | 0
+  doubted        | -1
+  confessed      | -2
+  insulted       | -3
+  caught         | -3
+  spared         | -3
+}
+
+// The king under whom the tablet got its present words.
+pub fn Hearing.last_patron(self) -> King { @colophon.recut_under else @colophon.cut_under }
+
+// The memoir that the question is about, if it's about one.
+pub fn Hearing.cited_memoir(self) -> Tablet? {
+  if @offence == :differs_from_memoir { @discrepancy?.tablet } else { none }
+}
+
+// The king goes by the tablet alone, since he can't know who is telling the truth.
+pub fn Hearing.ruling_on(self, answer: Answer) -> Ruling {
+  is_recut = @colophon.is_recut()
+  looks_sound = not is_recut and not @has_absurd_number
+  match answer {
+    :deny if @offence == :differs_from_memoir => :forsworn
+    :plead if @offence == :differs_from_memoir => :spared
+    :deny => if @offence == :differs_from_annal and looks_sound { :vindicated } else { :caught }
+    :plead if succession.reveres(@king, @last_patron().person) => :insulted
+    :plead => if is_recut { :excused } else { :doubted }
+    :confess => :confessed
+  }
+}
+
+// The rest states what a question is proved to meet, and calls none of the code that chooses one.
+
 // The question quotes tablets that are on the shelf, word for word, and they bear out the charge.
 pub spec fn rests_on(hearing: Hearing, shelf: [Tablet]) -> Bool {
   shelf.has(hearing.tablet)
@@ -126,113 +222,5 @@ pub spec fn cites_the_first_memoir(hearing: Hearing, shelf: [Tablet]) -> Bool {
     if belies(tablet, hearing.account) {
       hearing.cited_memoir() is some(cited) and cited.number <= tablet.number
     }
-  }
-}
-
-fn examine(king: King, tablet: Tablet, shelf: [Tablet]) -> Hearing? {
-  claim if result is some(hearing) {
-    hearing.king == king and hearing.tablet == tablet and tablet.account() == hearing.account
-  } else {
-    not is_contradicted(tablet, shelf)
-  }
-
-  claim if result is some(hearing) and shelf.has(tablet) { rests_on(hearing, shelf) }
-  claim if result is some(hearing) { cites_the_first_memoir(hearing, shelf) }
-  claim if is_belied(tablet, shelf) { result?.offence == :differs_from_memoir }
-
-  if tablet.place != :palace { return none }
-  account = try tablet.account()
-  discrepancy = find_memoir(account, shelf) else find_discrepancy(account, shelf)
-  offence: Offence = if discrepancy?.tablet.is_memoir() == true {
-    :differs_from_memoir
-  } else if discrepancy?.tablet.is_inscription() == true {
-    // The palace has only one inscription of each event, so any other is its copy.
-    :differs_from_copy
-  } else if account.tells(king.person, :failure) {
-    :slur
-  } else if succession.objects_to_number(king, account, shelf) {
-    :miscount
-  } else if discrepancy is not none {
-    :differs_from_annal
-  } else {
-    return none
-  }
-
-  has_absurd_number = tablets.has_impossible_number(account, shelf)
-  colophon = try tablet.colophon()
-  Hearing { king, tablet, account, colophon, has_absurd_number, offence, discrepancy }
-}
-
-// The lowest-numbered memoir that tells the story differently.
-fn find_memoir(account: Account, shelf: [Tablet]) -> Discrepancy? {
-  claim if result is some(other) { other.tablet.is_memoir() and is_real(other, account, shelf) }
-  claim every tablet in shelf {
-    if belies(tablet, account) {
-      result is some(other) and other.tablet.number <= tablet.number
-    }
-  }
-
-  var first: Discrepancy? = none
-  for tablet in shelf {
-    if not tablet.is_memoir() { continue }
-    found = discrepancy_with(account, tablet) else continue
-    if not (first is some(other) and other.tablet.number <= tablet.number) { first = found }
-  }
-
-  first
-}
-
-// A copy is numbered before the annal of the same event, so it's found first.
-fn find_discrepancy(account: Account, shelf: [Tablet]) -> Discrepancy? {
-  claim if result is some(other) {
-    is_real(other, account, shelf)
-  } else {
-    is_undisputed(account, shelf)
-  }
-
-  for tablet in shelf {
-    if discrepancy_with(account, tablet) is some(found) { return found }
-  }
-
-  none
-}
-
-fn discrepancy_with(account: Account, tablet: Tablet) -> Discrepancy? {
-  other = try tablet.account()
-  Discrepancy { tablet, account: other, part: try account.conflict_with(other) }
-}
-
-pub type Answer = deny | plead | confess
-
-pub table Ruling | points: Int {
-  vindicated     | 1
-  excused        | 0
-  forsworn       | 0
-  doubted        | -1
-  confessed      | -2
-  insulted       | -3
-  caught         | -3
-  spared         | -3
-}
-
-// The king under whom the tablet got its present words.
-pub fn Hearing.last_patron(self) -> King { @colophon.recut_under else @colophon.cut_under }
-
-// The memoir that the question is about, if it's about one.
-pub fn Hearing.cited_memoir(self) -> Tablet? {
-  if @offence == :differs_from_memoir { @discrepancy?.tablet } else { none }
-}
-
-// The king goes by the tablet alone, since he can't know who is telling the truth.
-pub fn Hearing.ruling_on(self, answer: Answer) -> Ruling {
-  is_recut = @colophon.is_recut()
-  looks_sound = not is_recut and not @has_absurd_number
-  match answer {
-    :deny if @offence == :differs_from_memoir => :forsworn
-    :plead if @offence == :differs_from_memoir => :spared
-    :deny => if @offence == :differs_from_annal and looks_sound { :vindicated } else { :caught }
-    :plead if succession.reveres(@king, @last_patron().person) => :insulted
-    :plead => if is_recut { :excused } else { :doubted }
-    :confess => :confessed
   }
 }
