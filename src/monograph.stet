@@ -54,9 +54,8 @@ fn chapter(finding: Finding) -> Text {
     prose.wrapped(belief),
   ]
 
-  var reasons_given = List<Text>()
-  for _, alike in finding.rejections.group_by(rejection => rejected_statement(rejection)) {
-    lines.push(prose.wrapped(refutation(alike, edit reasons_given), "  * ", "    "))
+  for refutation in refutations(finding.rejections) {
+    lines.push(prose.wrapped(refutation, "  * ", "    "))
   }
 
   lines.join("\n")
@@ -75,25 +74,32 @@ fn rejected_statement(rejection: Rejection) -> Statement {
   rejection.witness.account.says(rejection.part) else panic("she rejects only what a tablet says")
 }
 
-// `alike` has the rejections of one statement, which share an objection. She gives each reason for
-// preferring a tablet only once in a chapter, but always cites the tablet.
-fn refutation(alike: [Rejection], edit reasons_given: List<Text>) -> Text {
-  strongest =
-    alike.max_by(rejection => Int(rejection.witness.trust)) else panic("a group isn't empty")
-  account = strongest.witness.account
-  cited = pages.citation(strongest.objection.source)
-  evidence = match strongest.objection.ground {
-    :contradicted(statement, trust) => {
-      // Two impossible tablets tie, and she can't tell whether a memoir came before a recutting.
-      wins_by_chisel_marks = trust == :discredited
-        and strongest.objection.source.is_memoir()
-        and alike.any(rejection => rejection.witness.tablet.is_recut())
-      rejected_as: Trust = if wins_by_chisel_marks { :recut } else { strongest.witness.trust }
-      reason: Text = preference(rejected_as, trust)
-      because = if reasons_given.has(reason) { "" } else { ", and {reason}" }
+// One sentence for each statement that she rejects. She gives each reason for preferring a tablet
+// only once in a chapter, but always cites the tablet.
+fn refutations(rejections: [Rejection]) -> List<Text> {
+  var sentences = List<Text>(), reasons_given = List<Reason>()
+  for statement, alike in rejections.group_by(rejection => rejected_statement(rejection)) {
+    rejected = pages.tablet_list(alike.map(rejection => rejection.witness.tablet.number))
+
+    // The rejections of one statement share an objection, so any of them has the evidence.
+    var sentence = "I reject {claimed(statement)} on {rejected}: {evidence(alike[0])}"
+    if reason_for(alike) is some(reason) and not reasons_given.has(reason) {
+      sentence.add(", and {reason.words}")
       reasons_given.push(reason)
-      "{cited} {inscriptions.asserts(statement)}{because}"
     }
+
+    sentences.push("{sentence}.")
+  }
+
+  sentences
+}
+
+// What the tablet that she cites shows.
+fn evidence(rejection: Rejection) -> Text {
+  account = rejection.witness.account
+  cited = pages.citation(rejection.objection.source)
+  match rejection.objection.ground {
+    :contradicted(statement, _) => "{cited} {inscriptions.asserts(statement)}"
     :unborn(born) => "{cited} puts the birth in {born}, and this was {account.year}"
     :child(age) => "by {cited}, that is a child of {age}, however gifted"
     :dead(died) => "{cited} puts the death in {died}, and few do their best work afterward"
@@ -101,9 +107,6 @@ fn refutation(alike: [Rejection], edit reasons_given: List<Text>) -> Text {
       "{cited} finds only {limit.with_commas()} {account.story.wording().measure.scope}"
     }
   }
-
-  rejected = pages.tablet_list(alike.map(rejection => rejection.witness.tablet.number))
-  "I reject {claimed(rejected_statement(strongest))} on {rejected}: {evidence}."
 }
 
 fn claimed(statement: Statement) -> Text {
@@ -116,17 +119,43 @@ fn claimed(statement: Statement) -> Text {
 }
 
 // Why she prefers one tablet to another.
-table preference(rejected: Trust, preferred: Trust) -> Str {
-  :discredited    | :discredited    => "of two fantasies I take the earlier"
-  :discredited    | _               => "I trust least a text that asserts the impossible"
-  :doubted_memoir | :doubted_memoir => "it is the earlier"
-  :doubted_memoir | _               => "the memoirs are not to be relied on"
-  :recut          | _               => "I know a chisel mark when I see one"
-  _               | :private        => "that was not written to impress anyone"
-  _               | :trusted_memoir => "nobody lies to a diary"
-  _               | :candid         => "a scribe who admits the mishap has earned my trust"
-  _               | :foreign        => "foreigners had no king of Ummara to please"
-  _               | _               => "it is the earlier"
+table Reason      | words: Str {
+  earlier         | "it is the earlier"
+  earlier_fantasy | "of two fantasies I take the earlier"
+  impossible      | "I trust least a text that asserts the impossible"
+  doubted_memoirs | "the memoirs are not to be relied on"
+  chisel_marks    | "I know a chisel mark when I see one"
+  private         | "that was not written to impress anyone"
+  diary           | "nobody lies to a diary"
+  candid          | "a scribe who admits the mishap has earned my trust"
+  foreign         | "foreigners had no king of Ummara to please"
+}
+
+// `alike` has the rejections of one statement, and her reason is about the tablet in them that she
+// trusts most. None if the statement is impossible, since she then has no tablet to prefer.
+fn reason_for(alike: [Rejection]) -> Reason? {
+  strongest =
+    alike.max_by(rejection => Int(rejection.witness.trust)) else panic("a group isn't empty")
+  :contradicted(_, preferred) = strongest.objection.ground else return none
+  is_memoir_over_recut = strongest.objection.source.is_memoir()
+    and alike.any(rejection => rejection.witness.tablet.is_recut())
+  preference(strongest.witness.trust, preferred, is_memoir_over_recut)
+}
+
+// Two impossible tablets tie, and she takes the earlier. But she can't date a recutting against a
+// memoir, so there she goes by the chisel marks.
+table preference(rejected: Trust, preferred: Trust, is_memoir_over_recut: Bool) -> Reason {
+  :discredited    | :discredited    | true  => :chisel_marks
+  :discredited    | :discredited    | false => :earlier_fantasy
+  :discredited    | _               | _     => :impossible
+  :doubted_memoir | :doubted_memoir | _     => :earlier
+  :doubted_memoir | _               | _     => :doubted_memoirs
+  :recut          | _               | _     => :chisel_marks
+  _               | :private        | _     => :private
+  _               | :trusted_memoir | _     => :diary
+  _               | :candid         | _     => :candid
+  _               | :foreign        | _     => :foreign
+  _               | _               | _     => :earlier
 }
 
 fn conclusion(history: History) -> Text {
