@@ -1,5 +1,5 @@
-// A player who keeps a ledger of what every tablet should say, by the rules in NOTES.md and without
-// the court's code, and holds each screen of the real program to it.
+// A player who keeps a ledger of what every tablet should say, by the rules in README.md and
+// NOTES.md and without the court's code, and holds each screen of the real program to it.
 import server/scenarios { HostProcess, becomes_true, start_command }
 import ./accounts { Account, Edit, Part }
 import ./commands { Reply }

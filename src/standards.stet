@@ -1,5 +1,5 @@
 // The standards that the historian's findings are proved to meet. They are written from the rules
-// in NOTES.md, and call none of her code.
+// in README.md and NOTES.md, and call none of her code.
 import ./accounts { Account, Part, differ_on }
 import ./historian { Doubt, Finding, Objection, Rejection, Witness }
 import ./tablets { Tablet }
