@@ -50,15 +50,17 @@ These add to what SPEC.md and README.md say.
 ### Memoirs
 - A memoir is cut from the draft on show, at a new event or a revision, and is the next tablet. The
   draft is then shown again.
-- A memoir is refused, at no cost, for the first of these that applies: no such city; not at the desk;
-  a blank draft; a memoir already made since the last coronation; a price that would leave no favour.
+- A memoir is refused, at no cost, for the first of these that applies: no such city; not at the
+  desk; a blank draft; a memoir already made since the last coronation; a price that would leave no
+  favour.
 - A king may base his claim on a smuggled memoir. It isn't an inscription's copy.
 - A memoir that contradicts a palace inscription is the gravest question of all, and he cites the
   lowest-numbered one. There `deny` is free, and `plead` always costs 3. An oath tells of no event.
 - A memoir is caught out by the survey or an epitaph that makes it impossible, by a receipt,
   confession or other memoir that contradicts it, or by an oath that names it.
-- If none is caught out, the historian trusts memoirs just below receipts and confessions. If any is,
-  she trusts them all below recut tablets, but above impossible ones. An impossible memoir comes last.
+- If none is caught out, the historian trusts memoirs just below receipts and confessions. If any
+  is, she trusts them all below recut tablets, but above impossible ones. An impossible memoir comes
+  last.
 - If she has any memoirs, her book opens by listing them. In doubt, she there cites the
   lowest-numbered memoir that is caught out, and the lowest-numbered tablet that catches it.
 - "The memoirs are not to be relied on" is her reason when a doubted memoir loses to a tablet that
@@ -66,22 +68,24 @@ These add to what SPEC.md and README.md say.
   impossible or recut tablet.
 - Her conclusion counts memoirs as the scribe's work, like inscriptions. A memoir that is caught out
   counts against the scribe there, even if she rejects none of its words.
-- She ignores an oath whose memoir is lost, so she may still have "not found a line" of the scribe's.
+- She ignores an oath whose memoir is lost, so she may still have "not found a line" of the
+  scribe's.
 
 ### Strikes
 - The scribe may strike as often as there is favour to pay. The draft is then shown again, and is
   still to be carved.
 - A struck tablet reads as if the name had been omitted, and its marks are the reigning king's. One
-  that the strike smashes is listed among those struck, and one that's already smashed doesn't count.
+  that the strike smashes is listed among those struck, and one that's already smashed doesn't
+  count.
 - The tablet on which the king's claim rests can be struck like any other.
 - A strike is refused for the first of these that applies: not one person's name; not at a new
   event; the reigning king's name; no palace inscription to strike it from, as with someone not yet
   born or named only on copies, memoirs and confessions; a price that would leave no favour.
 
 ### The historian and the ending
-- The survey, confessions, oaths and buried memoirs always survive, and a smuggled memoir is lost only
-  with its city. Receipts, epitaphs and the palace's inscriptions may be lost by chance. Every tablet
-  but the survey takes its turn at the dice, even one that can't be lost.
+- The survey, confessions, oaths and buried memoirs always survive, and a smuggled memoir is lost
+  only with its city. Receipts, epitaphs and the palace's inscriptions may be lost by chance. Every
+  tablet but the survey takes its turn at the dice, even one that can't be lost.
 - After the excavation, `tablets` shows "never found" for the place of each tablet that she didn't
   find, smashed ones included, and `read` adds "She never found it." to its page.
 - To the historian, silence contradicts nothing, and a deed is impossible before the age of 12 or

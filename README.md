@@ -58,7 +58,8 @@ Flattery earns it, and you are told what a draft will earn or cost before you ca
 out, you are dismissed to count goats, and the game goes straight on to the historian.
 
 **The survey.** Tablet 1 is the Great Survey, which says how many there are of everything. A number
-above its limit is impossible. Some kings enjoy that, but others can count, and so can the historian.
+above its limit is impossible. Some kings enjoy that, but others can count, and so can the
+historian.
 
 **A new king.** Two of the three foreign cities send envoys to each coronation, who bring all of
 their city's tablets. The new king reads those and the palace's, and bases his claim to the throne
@@ -66,8 +67,9 @@ on one of them. A weak claim, or none at all, costs you favour, so a coronation 
 before you see any prompt.
 
 **His question.** He may then ask you about one inscription, perhaps because an envoy's tablet
-contradicts it. You can `deny` the charge, `plead` that an earlier king made you do it, or `confess`.
-A confession costs 2 favour, and puts the truth on a tablet in the temple, which no king reads.
+contradicts it. You can `deny` the charge, `plead` that an earlier king made you do it, or
+`confess`. A confession costs 2 favour, and puts the truth on a tablet in the temple, which no king
+reads.
 
 **His orders.** He may also order you to revise up to two of the palace's inscriptions. You can
 `obey`, `refuse`, `smash` the tablet, or edit it your own way. Changing a tablet's words is called
